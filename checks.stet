@@ -1,0 +1,94 @@
+// The two cyclic checks, and how to get the unsent context back out of them.
+//
+// A frame is its payload, and then the CRC-32 and the CRC-32C of
+//
+//   payload, cycle, sender, receiver
+//
+// where every number is four bytes, lowest first. The last three aren't sent.
+//
+// The two polynomials have no common factor, so a pair of checks stands for exactly one remainder
+// of division by their product. That allows one pass over the payload in place of two. Division is
+// linear, so the remainder is three parts xored together:
+//
+//   the payload's remainder ^ the route's remainder ^ the cycle
+//
+// Taking out the payload's part leaves the residue. The cycle can only reach its low half, so the
+// high half (the signature) says which route the frame was sealed for, and the low half then gives
+// the cycle. This is the same as trying every cycle of every route in turn.
+import crc
+import ./linear { LinearMap, inverse }
+
+pub const checks_size = 8
+
+// All polynomials here have their bits reversed, and leave out their highest term.
+const crc32_polynomial: u32 = 0xedb8_8320
+const crc32c_polynomial: u32 = 0x82f6_3b78
+const both_checks = crc.Crc64.of(product(crc32_polynomial, crc32c_polynomial))
+
+// Both CRCs start by inverting the first four bytes.
+const first_register: u64 = 0xffff_ffff
+
+const remainder_to_checks = LinearMap.of(checks_of_each_bit())
+const checks_to_remainder = LinearMap.of(inverse(checks_of_each_bit()))
+
+// What's left of a frame's checks once its payload is accounted for.
+pub type Residue { bits: u64 }
+
+// Returns the residue of every frame that's sealed for this route in cycle 0.
+pub fn Residue.of_route(sender: u32, receiver: u32) -> Residue {
+  var context = [u8(0); 12]
+  context.store_le32(4, sender)
+  context.store_le32(8, receiver)
+
+  // Both CRCs end by inverting the result.
+  Residue { bits: checks_to_remainder.apply(~raw_checks(context)) }
+}
+
+pub inline fn Residue.of_frame(payload: [u8], checks: u64) -> Residue {
+  Residue {
+    bits: both_checks.update_raw(first_register, payload) ^ checks_to_remainder.apply(checks),
+  }
+}
+
+// This is the same in every cycle. Two routes can be confused exactly when theirs are equal.
+pub fn Residue.signature(self) -> u32 { u32(@bits >> 32) }
+
+// Returns the cycle in which the route would leave this residue, or none if it never would.
+pub fn Residue.cycle_on(self, route: Residue) -> u32? { u32.of(@bits ^ route.bits) }
+
+// Returns the CRC-32 in the low half, and the CRC-32C in the high half.
+pub inline fn checks_for(payload: [u8], route: Residue, cycle: u32) -> u64 {
+  remainder_to_checks.apply(
+    both_checks.update_raw(first_register, payload) ^ route.bits ^ u64(cycle)
+  )
+}
+
+// Both CRCs without their inversions, which makes them linear.
+fn raw_checks(bytes: [u8]) -> u64 {
+  low = ~crc.crc32(~u32(0), bytes)
+  high = ~crc.crc32c(~u32(0), bytes)
+  u64(low) | (u64(high) << 32)
+}
+
+// A remainder acts as if it were xored into the first eight of the twelve unsent bytes.
+fn checks_of_each_bit() -> [u64; 64] {
+  var images = [u64(0); 64]
+  for bit in 0..64 {
+    var context = [u8(0); 12]
+    context.store_le64(0, u64(1) << bit)
+    images[bit] = raw_checks(context)
+  }
+
+  images
+}
+
+// Multiplies two polynomials of degree 32.
+fn product(a: u32, b: u32) -> u64 {
+  // These two are the products with the highest terms.
+  var sum = u64(a) ^ u64(b)
+  for bit in 0..32 {
+    if (b >> bit) & 1 == 1 { sum ^= u64(a) << (bit + 1) }
+  }
+
+  sum
+}

@@ -1,0 +1,28 @@
+// The wire format as README.md gives it, a bit at a time. It shares nothing with the package.
+
+pub fn plain_crc(polynomial: u32, bytes: [u8]) -> u32 {
+  var register: u32 = 0xffff_ffff
+  for byte in bytes {
+    register ^= u32(byte)
+    for _ in 0..8 {
+      register = (register >> 1) ^ (if register & 1 == 1 { polynomial } else { 0 })
+    }
+  }
+
+  ~register
+}
+
+pub fn plain_frame(payload: [u8], cycle: u32, sender: u32, receiver: u32) -> List<u8> {
+  var covered = copy payload
+  for number in [cycle, sender, receiver] { covered.put_le32(number) }
+
+  var frame = copy payload
+  frame.put_le32(plain_crc(0xedb8_8320, covered))
+  frame.put_le32(plain_crc(0x82f6_3b78, covered))
+  frame
+}
+
+test "the plain CRCs give the published check values" {
+  expect plain_crc(0xedb8_8320, "123456789") == 0xcbf4_3926
+  expect plain_crc(0x82f6_3b78, "123456789") == 0xe306_9283
+}
