@@ -1,0 +1,47 @@
+import ./plain { plain_frame }
+
+const west = Route { sender: 11, receiver: 1 }
+
+// Each other receiver has exactly one sender that clashes with a given route.
+fn clashing_with(route: Route, receiver: u32) -> Route {
+  sender = residue_of(route).signature() ^ Residue.of_route(0, receiver).signature()
+  Route { sender, receiver }
+}
+
+test "a plan has just the routes that it was given" {
+  plan = Plan.new([west, Route { sender: 12, receiver: 1 }])
+  expect plan.has(west)
+  expect not plan.has(Route { sender: 1, receiver: 11 })
+  expect not plan.has(clashing_with(west, 2))
+  expect not Plan.new([]).has(west)
+}
+
+test "two cabinets with one number are refused" {
+  expect Plan.new([west, Route { sender: 12, receiver: 1 }, west]) fails :listed_twice(Route {
+    sender: 11,
+    receiver: 1,
+  })
+}
+
+test "routes that would put the same bytes on the wire are refused" (
+  route: Route,
+  receiver: u32,
+  payload: List<u8>,
+  cycle: u32,
+) {
+  if receiver == route.receiver { return }
+  other = clashing_with(route, receiver)
+  other_cycle = cycle ^ try residue_of(other).cycle_on(residue_of(route))
+  expect plain_frame(payload, cycle, route.sender, route.receiver)
+    == plain_frame(payload, other_cycle, other.sender, other.receiver)
+
+  expect Plan.new([route, other]) fails :confusable(first, second)
+    and first == route
+    and second == other
+}
+
+test "a network of 100 stations that all talk to each other is accepted" {
+  routes = List.filled_by(10_000, n => Route { sender: u32(n / 100), receiver: u32(n % 100) })
+  plan = Plan.new(routes)
+  expect routes.all(route => plan.has(route))
+}
