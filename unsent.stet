@@ -4,8 +4,12 @@
 pub module
 
 import ./plan
+import ./sender
 
 pub type Route = plan.Route
 pub type Plan = plan.Plan
 pub type BadPlan = plan.BadPlan
 pub type NotInPlan = plan.NotInPlan
+
+pub type Sender = sender.Sender
+pub type CycleUsed = sender.CycleUsed

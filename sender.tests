@@ -1,0 +1,20 @@
+import ./plain { plain_frame }
+
+const west = Route { sender: 11, receiver: 1 }
+
+test "a frame is the payload and the two CRCs" (route: Route, payload: List<u8>, cycle: u32) {
+  var sender = Sender.new(Plan.new([route]), route)
+  expect sender.seal(payload, cycle) == plain_frame(payload, cycle, route.sender, route.receiver)
+}
+
+test "a cycle is only sealed once, and the count doesn't wrap around" {
+  var sender = Sender.new(Plan.new([west]), west)
+  expect sender.seal("proceed", 0) succeeds
+  expect sender.seal("stop", 0) fails CycleUsed { cycle: 0, last_cycle: 0 }
+  expect sender.seal("stop", 0xffff_ffff) succeeds
+  expect sender.seal("stop", 0) fails CycleUsed { cycle: 0, last_cycle: 0xffff_ffff }
+}
+
+test "a route that the plan hasn't checked can't send" {
+  expect Sender.new(Plan.new([west]), Route { sender: 12, receiver: 1 }) fails NotInPlan { .. }
+}
