@@ -4,6 +4,7 @@
 pub module
 
 import ./plan
+import ./receiver
 import ./sender
 
 pub type Route = plan.Route
@@ -13,3 +14,8 @@ pub type NotInPlan = plan.NotInPlan
 
 pub type Sender = sender.Sender
 pub type CycleUsed = sender.CycleUsed
+
+pub type Receiver = receiver.Receiver
+pub type Timing = receiver.Timing
+pub type Delivery = receiver.Delivery
+pub type Rejection = receiver.Rejection

@@ -1,0 +1,115 @@
+// The receiving end of a route.
+import ./checks { Residue, checks_size }
+import ./plan { NotInPlan, Plan, Route, residue_of }
+
+// All of these are counts of cycles.
+pub data Timing {
+  // How far a message's cycle may be behind the receiver's, through delay or a slow sender's count.
+  max_age: u16,
+  // How far it may be ahead, when the sender's count is ahead of the receiver's.
+  max_lead: u16,
+}
+
+// The number in a case is the cycle in which the message was sealed.
+pub type Rejection =
+  | clock_went_back
+  | too_short
+  | damaged
+  | wrong_sender(Route)
+  | wrong_receiver(Route)
+  | stale(u32)
+  | early(u32)
+  | before_start(u32)
+  | repeated(u32)
+  | out_of_order(u32)
+
+Rejection is Shown {
+  fn text(self) -> Text {
+    match self {
+      :clock_went_back => "the receiver's cycle count went backward"
+      :too_short => "too short to hold its checks"
+      :damaged => "damaged, or from a route that isn't in the plan"
+      :wrong_sender(route) => "misrouted: it's from station {route.sender}"
+      :wrong_receiver(route) => "misrouted: it's from station {route.sender} to {route.receiver}"
+      :stale(cycle) => "stale: it was sealed in cycle {cycle}"
+      :early(cycle) => "early: it was sealed for cycle {cycle}"
+      :before_start(cycle) => "cycle {cycle} may have been delivered before this receiver started"
+      :repeated(cycle) => "repeated: cycle {cycle} has already been delivered"
+      :out_of_order(cycle) => "out of order: cycle {cycle} was overtaken by a later one"
+    }
+  }
+}
+
+// The payload borrows from the frame.
+pub data Delivery { cycle: u32, payload: [u8] }
+
+// It's unique because a copy would accept each message a second time.
+pub unique type Receiver {
+  plan: Plan,
+  route: Route,
+  residue: Residue,
+  timing: Timing,
+  // The latest cycle that the caller has given as `now`.
+  clock: u32,
+  // Cycles up to this one may have been accepted by an earlier receiver for the route.
+  start_cycle: Int,
+  // Only a later cycle than this can be accepted.
+  newest_cycle: Int,
+  // A ring of the cycles that were delivered, with a slot for each one in the window. It only
+  // serves to tell a repeat from a message that was overtaken.
+  delivered: List<u32?>,
+} where delivered.size.is_power_of_two()
+
+// Makes a receiver that accepts cycles after `now + timing.max_lead`. One that ran before a restart
+// could have accepted any of the others.
+pub fn Receiver.new(plan: Plan, route: Route, timing: Timing, now: u32) -> Receiver
+    fails NotInPlan {
+  if not plan.has(route) { fail NotInPlan { route } }
+  start_cycle = Int(now) + timing.max_lead
+  slots = 1 << (u64(timing.max_age) + timing.max_lead).bit_width()
+  Receiver {
+    plan,
+    route,
+    residue: residue_of(route),
+    timing,
+    clock: now,
+    start_cycle,
+    newest_cycle: start_cycle,
+    delivered: List.filled(slots, none),
+  }
+}
+
+// Delivers a frame that arrived in cycle `now`, or fails with the reason that it can't be used.
+pub fn Receiver.receive(edit self, frame: [u8], now: u32) -> Delivery fails Rejection {
+  from frame
+
+  if now < @clock { fail :clock_went_back }
+  @clock = now
+
+  if frame.size < checks_size { fail :too_short }
+  payload = frame[..frame.size - checks_size]
+  residue = Residue.of_frame(payload, frame.load_le64(payload.size))
+  cycle = residue.cycle_on(@residue) else fail @explain_mismatch(residue)
+  if @objection_to(cycle) is some(rejection) { fail rejection }
+
+  @newest_cycle = cycle
+  @delivered[@slot_of(cycle)] = cycle
+  Delivery { cycle, payload }
+}
+
+fn Receiver.explain_mismatch(self, residue: Residue) -> Rejection {
+  other = @plan.route_that_left(residue) else return :damaged
+  if other.receiver == @route.receiver { :wrong_sender(other) } else { :wrong_receiver(other) }
+}
+
+// Returns what's wrong with an intact message of this route, if it isn't fresh.
+fn Receiver.objection_to(self, cycle: u32) -> Rejection? {
+  age = Int(@clock) - cycle
+  if age > @timing.max_age { return :stale(cycle) }
+  if -age > @timing.max_lead { return :early(cycle) }
+  if cycle > @newest_cycle { return none }
+  if cycle <= @start_cycle { return :before_start(cycle) }
+  if @delivered[@slot_of(cycle)] == cycle { :repeated(cycle) } else { :out_of_order(cycle) }
+}
+
+fn Receiver.slot_of(self, cycle: u32) -> Size { Int(cycle) & (@delivered.size - 1) }

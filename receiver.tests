@@ -1,0 +1,125 @@
+import ./plain { plain_frame }
+
+const west = Route { sender: 11, receiver: 1 }
+const east = Route { sender: 12, receiver: 1 }
+const west_to_yard = Route { sender: 11, receiver: 2 }
+const back_to_west = Route { sender: 1, receiver: 11 }
+const usual = Timing { max_age: 3, max_lead: 1 }
+
+fn started_at(now: u32, timing: Timing = usual) -> Receiver {
+  Receiver.new(Plan.new([west, east, west_to_yard, back_to_west]), west, timing, now)
+}
+
+fn frame(cycle: u32, route: Route = west) -> List<u8> {
+  plain_frame("proceed", cycle, route.sender, route.receiver)
+}
+
+test "a fresh message is delivered as it was sent" (payload: List<u8>) {
+  var receiver = started_at(0)
+  sent = plain_frame(payload, 100, 11, 1)
+  delivery = receiver.receive(sent, 100)
+  expect delivery.cycle == 100 and delivery.payload == payload
+}
+
+test "the window includes both of its ends" {
+  var receiver = started_at(0)
+  expect receiver.receive(frame(96), 100) fails :stale(96)
+  expect receiver.receive(frame(102), 100) fails :early(102)
+  expect receiver.receive(frame(97), 100) succeeds
+  expect receiver.receive(frame(101), 100) succeeds
+}
+
+test "a repeat is told apart from a message that was overtaken" {
+  var receiver = started_at(0)
+  expect receiver.receive(frame(97), 100) succeeds
+  expect receiver.receive(frame(101), 100) succeeds
+  expect receiver.receive(frame(101), 100) fails :repeated(101)
+  expect receiver.receive(frame(97), 100) fails :repeated(97)
+  expect receiver.receive(frame(98), 100) fails :out_of_order(98)
+  expect receiver.receive(frame(97), 101) fails :stale(97)
+}
+
+test "a misrouted message is traced to its route, however old it is" (cycle: u32) {
+  var receiver = started_at(0)
+  expect receiver.receive(frame(cycle, east), 100) fails :wrong_sender(Route {
+    sender: 12,
+    receiver: 1,
+  })
+
+  expect receiver.receive(frame(cycle, west_to_yard), 100) fails :wrong_receiver(Route {
+    sender: 11,
+    receiver: 2,
+  })
+
+  expect receiver.receive(frame(cycle, back_to_west), 100) fails :wrong_receiver(Route {
+    sender: 1,
+    receiver: 11,
+  })
+}
+
+test "a cabinet that isn't in the plan is never accepted" (sender: u32, cycle: u32) {
+  if sender == west.sender or sender == east.sender { return }
+  var receiver = started_at(0)
+  expect receiver.receive(frame(cycle, Route { sender, receiver: 1 }), cycle) fails :damaged
+}
+
+test "a frame that's cut short, padded or flipped anywhere is rejected" {
+  var receiver = started_at(0)
+  intact = frame(100)
+  for size in 0..8 {
+    expect receiver.receive(intact[..size], 100) fails :too_short
+  }
+
+  for size in 8..intact.size { expect receiver.receive(intact[..size], 100) fails :damaged }
+  expect receiver.receive(intact + [0], 100) fails :damaged
+  expect receiver.receive(concat([[0], intact]), 100) fails :damaged
+  for bit in 0..8 * intact.size {
+    var flipped = copy intact
+    flipped[bit / 8] ^= u8(1) << (bit % 8)
+    expect receiver.receive(flipped, 100) fails :damaged
+  }
+
+  expect receiver.receive(intact, 100) succeeds
+}
+
+test "a line that's stuck high or low isn't a message" {
+  var receiver = started_at(0)
+  for size in 8..100 {
+    expect receiver.receive(List.filled(size, u8(0)), 100) fails :damaged
+    expect receiver.receive(List.filled(size, u8(0xff)), 100) fails :damaged
+  }
+}
+
+test "a restart doesn't let a message in again" {
+  var before = started_at(0)
+  expect before.receive(frame(101), 100) succeeds
+  var after = started_at(100)
+  expect after.receive(frame(101), 100) fails :before_start(101)
+  expect after.receive(frame(102), 101) succeeds
+}
+
+test "the last cycle is delivered, and the count doesn't wrap around" {
+  last: u32 = 0xffff_ffff
+  var receiver = started_at(last - 5)
+  expect receiver.receive(frame(last), last) succeeds
+  expect receiver.receive(frame(0), last) fails :stale(0)
+  expect receiver.receive(frame(0), 0) fails :clock_went_back
+}
+
+test "the narrowest and the widest windows" {
+  var narrow = started_at(0, Timing { max_age: 0, max_lead: 0 })
+  expect narrow.receive(frame(1), 1) succeeds
+  expect narrow.receive(frame(1), 1) fails :repeated(1)
+  expect narrow.receive(frame(2), 3) fails :stale(2)
+
+  var wide = started_at(0, Timing { max_age: 65_535, max_lead: 65_535 })
+  expect wide.receive(frame(200_000 - 65_535), 200_000) succeeds
+  expect wide.receive(frame(200_001), 200_000) succeeds
+  expect wide.receive(frame(200_000 + 65_535), 200_000) succeeds
+  expect wide.receive(frame(200_000 - 65_535), 200_000) fails :repeated(_)
+  expect wide.receive(frame(200_000), 200_000) fails :out_of_order(_)
+}
+
+test "a route that the plan hasn't checked can't receive" {
+  expect Receiver.new(Plan.new([west]), east, usual, 0) fails NotInPlan { .. }
+}
