@@ -8,6 +8,8 @@ pub data Timing {
   max_age: u16,
   // How far it may be ahead, when the sender's count is ahead of the receiver's.
   max_lead: u16,
+  // How long the link stays live after the cycle in which a message was accepted.
+  max_silence: u32,
 }
 
 // The number in a case is the cycle in which the message was sealed.
@@ -43,6 +45,9 @@ Rejection is Shown {
 // The payload borrows from the frame.
 pub data Delivery { cycle: u32, payload: [u8] }
 
+// The last delivery may only be acted on while the link is live.
+pub type State = live | restrictive
+
 // It's unique because a copy would accept each message a second time.
 pub unique type Receiver {
   plan: Plan,
@@ -58,10 +63,12 @@ pub unique type Receiver {
   // A ring of the cycles that were delivered, with a slot for each one in the window. It only
   // serves to tell a repeat from a message that was overtaken.
   delivered: List<u32?>,
+  // The first cycle in which the link is restrictive, unless another message is accepted.
+  pub readonly deadline: Int,
 } where delivered.size.is_power_of_two()
 
-// Makes a receiver that accepts cycles after `now + timing.max_lead`. One that ran before a restart
-// could have accepted any of the others.
+// Makes a receiver that starts out restrictive, and accepts cycles after `now + timing.max_lead`.
+// One that ran before a restart could have accepted any of the others.
 pub fn Receiver.new(plan: Plan, route: Route, timing: Timing, now: u32) -> Receiver
     fails NotInPlan {
   if not plan.has(route) { fail NotInPlan { route } }
@@ -76,6 +83,7 @@ pub fn Receiver.new(plan: Plan, route: Route, timing: Timing, now: u32) -> Recei
     start_cycle,
     newest_cycle: start_cycle,
     delivered: List.filled(slots, none),
+    deadline: now,
   }
 }
 
@@ -94,7 +102,16 @@ pub fn Receiver.receive(edit self, frame: [u8], now: u32) -> Delivery fails Reje
 
   @newest_cycle = cycle
   @delivered[@slot_of(cycle)] = cycle
+  @deadline = Int(now) + @timing.max_silence + 1
   Delivery { cycle, payload }
+}
+
+// Returns the link's state in cycle `now`. It records `now`, so that a count that goes backward or
+// wraps around can't bring a silent link back to life.
+pub fn Receiver.state(edit self, now: u32) -> State {
+  if now < @clock { return :restrictive }
+  @clock = now
+  if now < @deadline { :live } else { :restrictive }
 }
 
 fn Receiver.explain_mismatch(self, residue: Residue) -> Rejection {

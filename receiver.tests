@@ -4,7 +4,7 @@ const west = Route { sender: 11, receiver: 1 }
 const east = Route { sender: 12, receiver: 1 }
 const west_to_yard = Route { sender: 11, receiver: 2 }
 const back_to_west = Route { sender: 1, receiver: 11 }
-const usual = Timing { max_age: 3, max_lead: 1 }
+const usual = Timing { max_age: 3, max_lead: 1, max_silence: 5 }
 
 fn started_at(now: u32, timing: Timing = usual) -> Receiver {
   Receiver.new(Plan.new([west, east, west_to_yard, back_to_west]), west, timing, now)
@@ -107,12 +107,12 @@ test "the last cycle is delivered, and the count doesn't wrap around" {
 }
 
 test "the narrowest and the widest windows" {
-  var narrow = started_at(0, Timing { max_age: 0, max_lead: 0 })
+  var narrow = started_at(0, Timing { max_age: 0, max_lead: 0, max_silence: 0 })
   expect narrow.receive(frame(1), 1) succeeds
   expect narrow.receive(frame(1), 1) fails :repeated(1)
   expect narrow.receive(frame(2), 3) fails :stale(2)
 
-  var wide = started_at(0, Timing { max_age: 65_535, max_lead: 65_535 })
+  var wide = started_at(0, Timing { max_age: 65_535, max_lead: 65_535, max_silence: 0 })
   expect wide.receive(frame(200_000 - 65_535), 200_000) succeeds
   expect wide.receive(frame(200_001), 200_000) succeeds
   expect wide.receive(frame(200_000 + 65_535), 200_000) succeeds
@@ -122,4 +122,45 @@ test "the narrowest and the widest windows" {
 
 test "a route that the plan hasn't checked can't receive" {
   expect Receiver.new(Plan.new([west]), east, usual, 0) fails NotInPlan { .. }
+}
+
+test "the link is restrictive at first, and after silence, until a fresh message comes" {
+  var receiver = started_at(0)
+  expect receiver.state(0) is :restrictive
+  expect receiver.receive(frame(98), 100) succeeds
+  expect receiver.state(105) is :live
+  expect receiver.state(106) is :restrictive
+  expect receiver.receive(frame(200), 200) succeeds
+  expect receiver.state(200) is :live
+}
+
+test "no kind of rejected message postpones the deadline" {
+  var receiver = started_at(97)
+  expect receiver.receive(frame(100), 100) succeeds
+  for now in u32(100)..110 {
+    mistimed: List<List<u8>> = [frame(100), frame(99), frame(98), frame(now + 2)]
+    for bad in mistimed + [frame(now, east), frame(now, west_to_yard), frame(now) + [0], []] {
+      expect receiver.receive(bad, now) fails
+    }
+
+    expect receiver.receive(frame(now), now - 1) fails :clock_went_back
+    expect receiver.deadline == 106
+    expect receiver.state(now) == if now < 106 { :live } else { :restrictive }
+  }
+}
+
+test "turning the count back doesn't revive a silent link" {
+  var receiver = started_at(0)
+  expect receiver.receive(frame(100), 100) succeeds
+  expect receiver.state(106) is :restrictive
+  expect receiver.state(101) is :restrictive
+  expect receiver.receive(frame(101), 101) fails :clock_went_back
+}
+
+test "a count that wraps around leaves the link restrictive" {
+  last: u32 = 0xffff_ffff
+  var receiver = started_at(0, Timing { ..usual, max_silence: last })
+  expect receiver.receive(frame(last), last) succeeds
+  expect receiver.state(last) is :live
+  expect receiver.state(0) is :restrictive
 }

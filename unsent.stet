@@ -19,3 +19,4 @@ pub type Receiver = receiver.Receiver
 pub type Timing = receiver.Timing
 pub type Delivery = receiver.Delivery
 pub type Rejection = receiver.Rejection
+pub type State = receiver.State
