@@ -1,0 +1,116 @@
+// Runs the public interface over a hostile link, beside a model that's told the truth about each
+// frame and so needs no checks.
+import random
+
+const routes = [
+  Route { sender: 11, receiver: 1 },
+  Route { sender: 12, receiver: 1 },
+  Route { sender: 11, receiver: 2 },
+  Route { sender: 1, receiver: 11 },
+]
+
+data Sent { route: Route, cycle: u32, payload: List<u8>, frame: List<u8> }
+
+// `accepted` outlives a restart, as the effects of those messages would.
+type Model { timing: Timing, started: Int, accepted: List<u32> = [], heard: Int? = none }
+
+fn Model.rejection(self, sent: Sent, now: Int) -> Rejection? {
+  if sent.route.receiver != 1 { return :wrong_receiver(sent.route) }
+  if sent.route.sender != 11 { return :wrong_sender(sent.route) }
+  if sent.cycle < now - @timing.max_age { return :stale(sent.cycle) }
+  if sent.cycle > now + @timing.max_lead { return :early(sent.cycle) }
+  if sent.cycle <= @started + @timing.max_lead { return :before_start(sent.cycle) }
+  if @accepted.has(sent.cycle) { return :repeated(sent.cycle) }
+  if @accepted.any(cycle => cycle > sent.cycle) { return :out_of_order(sent.cycle) }
+  none
+}
+
+fn Model.state(self, now: Int) -> State {
+  if @heard is some(heard) and now - heard <= @timing.max_silence { :live } else { :restrictive }
+}
+
+fn damage(frame: [u8], edit rng: random.Rng) -> List<u8> {
+  var damaged = copy frame
+  for bit in rng.sample(List.filled_by(8 * frame.size, n => n), rng.below(12) + 1) {
+    damaged[bit / 8] ^= u8(1) << (bit % 8)
+  }
+
+  damaged
+}
+
+fn without_digits(text: Str) -> Text { text.bytes.filter(byte => not byte.is_digit()).utf8_lossy() }
+
+// Returns the kinds of state and of rejection that it saw.
+fn run_link(seed: u32, timing: Timing, first_cycle: u32, cycles: Size) -> Set<Text> {
+  plan = Plan.new(routes)
+  var rng = random.new(seed), wire = List<Sent>(), outcomes = Set<Text>()
+  var senders = routes.map(route => Sender.new(plan, route))
+  var receiver = Receiver.new(plan, routes[0], timing, first_cycle)
+  var model = Model { timing, started: first_cycle }
+
+  // The senders' counts run ahead, so that picking a recent frame gives an early or a late one.
+  lead = rng.below(Int(timing.max_lead) + 3)
+  for step in 0..cycles {
+    now = u32(Int(first_cycle) + step)
+    if u32.of(Int(now) + lead) is some(cycle) {
+      for i, route in routes {
+        payload = rng.bytes(rng.below(20))
+        wire.push(Sent { route, cycle, payload, frame: senders[i].seal(payload, cycle) })
+      }
+    }
+
+    if rng.chance(0.02) {
+      receiver = Receiver.new(plan, routes[0], timing, now)
+      model = Model { timing, started: now, accepted: model.accepted }
+    }
+
+    recent = wire.last_items(routes.size * (lead + timing.max_age + 3))
+    for _ in 0..rng.below(8) {
+      sent = rng.choice(if rng.chance(0.9) { recent } else { wire[..] }) else break
+      if rng.chance(0.2) {
+        expect receiver.receive(damage(sent.frame, edit rng), now) fails :damaged
+      } else if model.rejection(sent, now) is some(expected) {
+        expect receiver.receive(sent.frame, now) fails rejection and rejection == expected
+        outcomes.add(without_digits("{expected}"))
+      } else {
+        expect receiver.receive(sent.frame, now)
+          == Delivery { cycle: sent.cycle, payload: sent.payload }
+        model.accepted.push(sent.cycle)
+        model.heard = now
+      }
+    }
+
+    expect receiver.state(now) == model.state(now)
+    outcomes.add(model.state(now).name)
+  }
+
+  expect every i in 1..model.accepted.size { model.accepted[i - 1] < model.accepted[i] }
+  outcomes
+}
+
+type Few = u16 where it <= 9
+
+const cycles_per_run = 60
+
+test "a receiver agrees with the model" (
+  seed: u32,
+  max_age: Few,
+  max_lead: Few,
+  max_silence: Few,
+  start: u32,
+) {
+  // A run that would pass the last cycle ends on it instead.
+  first_cycle = min(start, 0xffff_ffff - (cycles_per_run - 1))
+  _ = run_link(seed, Timing { max_age, max_lead, max_silence }, first_cycle, cycles_per_run)
+}
+
+test "long runs agree too, and reach both states and every way to reject an intact frame" {
+  var outcomes = Set<Text>()
+  for seed in u32(0)..8 {
+    outcomes.add_all(
+      run_link(seed, Timing { max_age: 3, max_lead: 1, max_silence: 4 }, 0xffff - 200, 400)
+    )
+  }
+
+  expect outcomes.size == 2 + 7
+}
