@@ -54,7 +54,11 @@ pub inline fn Residue.of_frame(payload: [u8], checks: u64) -> Residue {
 pub fn Residue.signature(self) -> u32 { u32(@bits >> 32) }
 
 // Returns the cycle in which the route would leave this residue, or none if it never would.
-pub fn Residue.cycle_on(self, route: Residue) -> u32? { u32.of(@bits ^ route.bits) }
+pub fn Residue.cycle_on(self, route: Residue) -> u32? {
+  claim (result is not none) == (@signature() == route.signature()) by bits
+
+  u32.of(@bits ^ route.bits)
+}
 
 // Returns the CRC-32 in the low half, and the CRC-32C in the high half.
 pub inline fn checks_for(payload: [u8], route: Residue, cycle: u32) -> u64 {

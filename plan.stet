@@ -34,8 +34,30 @@ pub type Plan { by_signature: Frozen<Map<u32, Route>> }
 // Refuses the routes if two could be confused at any two cycles. Looking only within the receive
 // window would let an old message on one route pass as a fresh one on the other.
 pub fn Plan.new(routes: [Route]) -> Plan fails BadPlan {
+  claim succeeds == every i in 0..routes.size {
+    every j in 0..i {
+      residue_of(routes[i]).signature() != residue_of(routes[j]).signature()
+    }
+  }
+
+  claim if succeeds {
+    every route: Route { result.has(route) == routes.has(route) }
+  }
+
   var by_signature = Map<u32, Route>()
-  for route in routes {
+  for at, route in routes {
+    invariant every key, listed in by_signature {
+      routes[..at].has(listed) and residue_of(listed).signature() == key
+    }
+
+    invariant every i in 0..at {
+      by_signature.get(residue_of(routes[i]).signature()) == some(routes[i])
+    }
+
+    invariant every i in 0..at {
+      every j in 0..i { routes[i] != routes[j] }
+    }
+
     signature = residue_of(route).signature()
     if by_signature.get(signature) is some(earlier) {
       fail if earlier == route {
@@ -56,4 +78,11 @@ pub fn Plan.has(self, route: Route) -> Bool { @route_that_left(residue_of(route)
 // Returns the route whose frames leave this residue in some cycle.
 internal fn Plan.route_that_left(self, residue: Residue) -> Route? {
   @by_signature.value.get(residue.signature())
+}
+
+// Whatever a frame holds, its checks fit at most one of a plan's routes, in any cycle.
+pub proof fn no_frame_fits_two_routes(plan: Plan, a: Route, b: Route, left: Residue) {
+  require plan.has(a), plan.has(b), a != b
+
+  claim left.cycle_on(residue_of(a)) is none or left.cycle_on(residue_of(b)) is none
 }

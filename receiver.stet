@@ -1,4 +1,6 @@
 // The receiving end of a route.
+part laws
+
 import ./checks { Residue, checks_size }
 import ./plan { NotInPlan, Plan, Route, residue_of }
 
@@ -66,11 +68,17 @@ pub unique type Receiver {
   // The first cycle in which the link is restrictive, unless another message is accepted.
   pub readonly deadline: Int,
 } where delivered.size.is_power_of_two()
+  claim @residue == residue_of(@route)
 
 // Makes a receiver that starts out restrictive, and accepts cycles after `now + timing.max_lead`.
 // One that ran before a restart could have accepted any of the others.
 pub fn Receiver.new(plan: Plan, route: Route, timing: Timing, now: u32) -> Receiver
     fails NotInPlan {
+  claim succeeds == plan.has(route)
+  claim if succeeds { result.route == route and result.timing == timing }
+  claim if succeeds { result.clock == now and result.is_silent() }
+  claim if succeeds { result.newest_cycle == now + timing.max_lead }
+
   if not plan.has(route) { fail NotInPlan { route } }
   start_cycle = Int(now) + timing.max_lead
   slots = 1 << (u64(timing.max_age) + timing.max_lead).bit_width()
@@ -91,6 +99,27 @@ pub fn Receiver.new(plan: Plan, route: Route, timing: Timing, now: u32) -> Recei
 pub fn Receiver.receive(edit self, frame: [u8], now: u32) -> Delivery fails Rejection {
   from frame
 
+  // It accepts exactly the frames whose checks fit this route and a new cycle in the window.
+  spec sealed_in = cycle_of(frame, old @residue)
+  claim succeeds
+    == (now >= old @clock
+      and sealed_in is some(cycle)
+      and cycle > old @newest_cycle
+      and now - @timing.max_age <= cycle <= now + @timing.max_lead)
+  claim if succeeds {
+    sealed_in == some(result.cycle) and result.payload == frame[..frame.size - 8]
+  }
+
+  claim if succeeds {
+    @newest_cycle == result.cycle and @deadline == now + @timing.max_silence + 1
+  }
+
+  // A rejection only moves the clock, so it can't postpone the deadline.
+  claim if fails { identical(self, Receiver { ..old self, clock: @clock }) }
+  claim @clock == max(old @clock, now)
+  claim never allocates
+  claim never panics
+
   if now < @clock { fail :clock_went_back }
   @clock = now
 
@@ -109,6 +138,11 @@ pub fn Receiver.receive(edit self, frame: [u8], now: u32) -> Delivery fails Reje
 // Returns the link's state in cycle `now`. It records `now`, so that a count that goes backward or
 // wraps around can't bring a silent link back to life.
 pub fn Receiver.state(edit self, now: u32) -> State {
+  claim (result is :live) == (old @clock <= now < @deadline)
+  claim identical(self, Receiver { ..old self, clock: max(old @clock, now) })
+  claim never allocates
+  claim never panics
+
   if now < @clock { return :restrictive }
   @clock = now
   if now < @deadline { :live } else { :restrictive }
@@ -130,3 +164,11 @@ fn Receiver.objection_to(self, cycle: u32) -> Rejection? {
 }
 
 fn Receiver.slot_of(self, cycle: u32) -> Size { Int(cycle) & (@delivered.size - 1) }
+
+// The cycle for which a frame's checks fit the route, if there is one.
+spec fn cycle_of(frame: [u8], route: Residue) -> u32? {
+  if frame.size < 8 { return none }
+  Residue.of_frame(frame[..frame.size - 8], frame.load_le64(frame.size - 8)).cycle_on(route)
+}
+
+spec fn Receiver.is_silent(self) -> Bool { @deadline <= @clock }

@@ -3,6 +3,9 @@
 
 pub module
 
+// Nothing that arrives on the wire can crash a station.
+must only panic explicitly
+
 import ./plan
 import ./receiver
 import ./sender

@@ -1,0 +1,97 @@
+// Rules about whole histories of calls. These functions are only here to be proved.
+part of receiver
+
+pub type Event = arrival(List<u8>, u32) | poll(u32)
+
+// Makes one call, and returns the cycle of the message that it delivered, if any.
+fn handle(edit receiver: Receiver, event: Event) -> u32? {
+  match event {
+    :arrival(frame, now) => {
+      delivery = receiver.receive(frame, now) catch _ { return none }
+      delivery.cycle
+    }
+    :poll(now) => {
+      _ = receiver.state(now)
+      none
+    }
+  }
+}
+
+pub fn deliveries_are_in_order(edit receiver: Receiver, events: [Event]) -> List<u32> {
+  claim every i in 0..result.size {
+    every j in 0..i { result[j] < result[i] }
+  }
+
+  var cycles = List<u32>()
+  for event in events {
+    invariant every cycle in cycles { cycle <= receiver.newest_cycle }
+
+    if handle(edit receiver, event) is some(cycle) { cycles.push(cycle) }
+  }
+
+  cycles
+}
+
+// Once a frame is accepted, it's rejected ever after, even if the receiver is restarted in between.
+pub fn replay_is_rejected(
+  edit receiver: Receiver,
+  plan: Plan,
+  frame: [u8],
+  now: u32,
+  restart: u32?,
+  events: [Event],
+  later: u32,
+) -> Bool {
+  claim result
+
+  cycle = (receiver.receive(frame, now) catch _ { return true }).cycle
+  spec residue = receiver.residue
+  if restart is some(at) and at >= now {
+    receiver = Receiver.new(plan, receiver.route, receiver.timing, at) catch _ { return true }
+  }
+
+  for event in events {
+    invariant cycle <= receiver.newest_cycle and receiver.residue == residue
+
+    _ = handle(edit receiver, event)
+  }
+
+  _ = receiver.receive(frame, later) catch _ { return true }
+  false
+}
+
+// Whatever is rejected after a delivery, the link is restrictive once max_silence cycles have
+// passed.
+pub fn rejections_do_not_keep_it_live(
+  edit receiver: Receiver,
+  frame: [u8],
+  now: u32,
+  events: [Event],
+  later: u32,
+) -> State? {
+  claim if later > now + old receiver.timing.max_silence { result is not some(:live) }
+
+  _ = receiver.receive(frame, now) catch _ { return none }
+  spec deadline = receiver.deadline
+  for event in events {
+    invariant receiver.deadline == deadline
+
+    if handle(edit receiver, event) is not none { return none }
+  }
+
+  receiver.state(later)
+}
+
+// Only a delivery ends a silence, whatever cycle numbers the caller gives.
+pub fn silence_lasts(edit receiver: Receiver, events: [Event], later: u32) -> State? {
+  proved require receiver.is_silent()
+  claim result is not some(:live)
+
+  for event in events {
+    invariant receiver.is_silent()
+
+    if handle(edit receiver, event) is not none { return none }
+  }
+
+  receiver.state(later)
+}
