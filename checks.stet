@@ -62,9 +62,21 @@ pub fn Residue.cycle_on(self, route: Residue) -> u32? {
 
 // Returns the CRC-32 in the low half, and the CRC-32C in the high half.
 pub inline fn checks_for(payload: [u8], route: Residue, cycle: u32) -> u64 {
-  remainder_to_checks.apply(
-    both_checks.update_raw(first_register, payload) ^ route.bits ^ u64(cycle)
-  )
+  claim Residue.of_frame(payload, result).cycle_on(route) == some(cycle)
+
+  remainder = both_checks.update_raw(first_register, payload) ^ route.bits ^ u64(cycle)
+  proof checks_give_back(remainder)
+  remainder_to_checks.apply(remainder)
+}
+
+proof fn checks_give_back(remainder: u64) {
+  claim checks_to_remainder.apply(remainder_to_checks.apply(remainder)) == remainder by bits
+}
+
+// The cycle for which a frame's checks fit the route, if there is one.
+pub spec fn cycle_of(frame: [u8], route: Residue) -> u32? {
+  if frame.size < 8 { return none }
+  Residue.of_frame(frame[..frame.size - 8], frame.load_le64(frame.size - 8)).cycle_on(route)
 }
 
 // Both CRCs without their inversions, which makes them linear.

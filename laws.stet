@@ -1,6 +1,34 @@
 // Rules about whole histories of calls. These functions are only here to be proved.
 part of receiver
 
+// A message that's sealed on any route of the plan is delivered, unchanged, exactly if it's fresh
+// and on the receiver's own route. If it's on another, the rejection names that one.
+pub fn sealed_message_is_judged_truly(
+  edit receiver: Receiver,
+  route: Route,
+  payload: [u8],
+  cycle: u32,
+  now: u32,
+) -> Bool {
+  require receiver.plan.has(receiver.route), receiver.plan.has(route), now >= receiver.clock
+  claim succeeds and result
+
+  timing = receiver.timing
+  is_fresh = cycle > receiver.newest_cycle
+    and Int(now) - timing.max_age <= cycle <= Int(now) + timing.max_lead
+  own = receiver.route
+
+  var sender = Sender.new(receiver.plan, route)
+  frame = sender.seal(payload, cycle)
+  delivery = receiver.receive(frame, now) catch rejection {
+    if route.receiver != own.receiver { return rejection == :wrong_receiver(route) }
+    if route.sender != own.sender { return rejection == :wrong_sender(route) }
+    return not is_fresh
+  }
+
+  route == own and is_fresh and delivery.cycle == cycle and delivery.payload == payload
+}
+
 pub type Event = arrival(List<u8>, u32) | poll(u32)
 
 // Makes one call, and returns the cycle of the message that it delivered, if any.

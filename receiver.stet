@@ -1,8 +1,9 @@
 // The receiving end of a route.
 part laws
 
-import ./checks { Residue, checks_size }
+import ./checks { Residue, checks_size, cycle_of }
 import ./plan { NotInPlan, Plan, Route, residue_of }
+import ./sender { Sender }
 
 // All of these are counts of cycles.
 pub data Timing {
@@ -164,11 +165,5 @@ fn Receiver.objection_to(self, cycle: u32) -> Rejection? {
 }
 
 fn Receiver.slot_of(self, cycle: u32) -> Size { Int(cycle) & (@delivered.size - 1) }
-
-// The cycle for which a frame's checks fit the route, if there is one.
-spec fn cycle_of(frame: [u8], route: Residue) -> u32? {
-  if frame.size < 8 { return none }
-  Residue.of_frame(frame[..frame.size - 8], frame.load_le64(frame.size - 8)).cycle_on(route)
-}
 
 spec fn Receiver.is_silent(self) -> Bool { @deadline <= @clock }

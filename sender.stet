@@ -1,5 +1,5 @@
 // The sending end of a route.
-import ./checks { Residue, checks_for, checks_size }
+import ./checks { Residue, checks_for, checks_size, cycle_of }
 import ./plan { NotInPlan, Plan, Route, residue_of }
 
 // It's unique because a copy could seal a second message in the same cycle.
@@ -22,6 +22,12 @@ pub fn Sender.new(plan: Plan, route: Route) -> Sender fails NotInPlan {
 // Returns the frame to send, which is the payload and eight more bytes. Cycles may be skipped, but
 // each has to be later than the last.
 pub fn Sender.seal(edit self, payload: [u8], cycle: u32) -> List<u8> fails CycleUsed {
+  claim if succeeds {
+    result.size == payload.size + 8 and result[..payload.size] == payload
+  }
+
+  claim if succeeds { cycle_of(result, @route) == some(cycle) }
+
   trailer = @trailer(payload, cycle)
   var frame = List<u8>()
   frame.reserve(payload.size + checks_size)
@@ -35,6 +41,10 @@ pub fn Sender.seal(edit self, payload: [u8], cycle: u32) -> List<u8> fails Cycle
 pub fn Sender.trailer(edit self, payload: [u8], cycle: u32) -> [u8; checks_size] fails CycleUsed {
   claim fails == (old @last_cycle is some(last) and cycle <= last)
   claim @last_cycle == if succeeds { some(cycle) } else { old @last_cycle }
+  claim if succeeds {
+    Residue.of_frame(payload, result.load_le64(0)).cycle_on(@route) == some(cycle)
+  }
+
   claim never allocates
 
   if @last_cycle is some(last_cycle) and cycle <= last_cycle {
