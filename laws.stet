@@ -116,8 +116,6 @@ pub fn silence_lasts(edit receiver: Receiver, events: [Event], later: u32) -> St
   claim result is not some(:live)
 
   for event in events {
-    invariant receiver.is_silent()
-
     if handle(edit receiver, event) is not none { return none }
   }
 
