@@ -10,7 +10,7 @@ pub fn sealed_message_is_judged_truly(
   cycle: u32,
   now: u32,
 ) -> Bool {
-  require receiver.plan.has(receiver.route), receiver.plan.has(route), now >= receiver.clock
+  require receiver.plan.has(route), now >= receiver.clock
   claim succeeds and result
 
   timing = receiver.timing

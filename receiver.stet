@@ -69,14 +69,17 @@ pub unique type Receiver {
   // The first cycle in which the link is restrictive, unless another message is accepted.
   pub readonly deadline: Int,
 } where delivered.size.is_power_of_two()
-  claim @residue == residue_of(@route)
+  claim @residue == residue_of(@route) and @plan.has(@route)
 
 // Makes a receiver that starts out restrictive, and accepts cycles after `now + timing.max_lead`.
 // One that ran before a restart could have accepted any of the others.
 pub fn Receiver.new(plan: Plan, route: Route, timing: Timing, now: u32) -> Receiver
     fails NotInPlan {
   claim succeeds == plan.has(route)
-  claim if succeeds { result.route == route and result.timing == timing }
+  claim if succeeds {
+    identical(result.plan, plan) and result.route == route and result.timing == timing
+  }
+
   claim if succeeds { result.clock == now and result.is_silent() }
   claim if succeeds { result.newest_cycle == now + timing.max_lead }
 
@@ -118,6 +121,7 @@ pub fn Receiver.receive(edit self, frame: [u8], now: u32) -> Delivery fails Reje
   // A rejection only moves the clock, so it can't postpone the deadline.
   claim if fails { identical(self, Receiver { ..old self, clock: @clock }) }
   claim @clock == max(old @clock, now)
+  claim identical(@plan, old @plan) and @route == old @route and @timing == old @timing
   claim never allocates
   claim never panics
 
