@@ -22,6 +22,9 @@ pub fn Sender.new(plan: Plan, route: Route) -> Sender fails NotInPlan {
 // Returns the frame to send, which is the payload and eight more bytes. Cycles may be skipped, but
 // each has to be later than the last.
 pub fn Sender.seal(edit self, payload: [u8], cycle: u32) -> List<u8> fails CycleUsed {
+  claim fails == (old @last_cycle is some(last) and cycle <= last)
+  claim @last_cycle == if succeeds { some(cycle) } else { old @last_cycle }
+  claim @route == old @route
   claim if succeeds {
     result.size == payload.size + 8 and result[..payload.size] == payload
   }
@@ -45,6 +48,7 @@ pub fn Sender.trailer(edit self, payload: [u8], cycle: u32) -> [u8; checks_size]
     Residue.of_frame(payload, result.load_le64(0)).cycle_on(@route) == some(cycle)
   }
 
+  claim @route == old @route
   claim never allocates
 
   if @last_cycle is some(last_cycle) and cycle <= last_cycle {
