@@ -12,9 +12,20 @@
 ## Rules that must always hold
 1. An undamaged message is never accepted twice, or after a later one, in cycles 0 to 2^32 - 1.
 2. A message that's damaged, from the wrong cabinet, for another cabinet or outside the receive
-   window is never acted on.
+   window is never acted on, short of a chance match of both checks.
 3. A plan is refused if two senders' check values could be confused.
 4. A rejected message never postpones the silence deadline.
 5. After silence the link is restrictive, and stays so until a fresh message is accepted.
 6. A fresh, intact message from the right cabinet is always delivered, exactly as it was sent.
 7. The reason that's given for rejecting an undamaged message is the true one.
+
+## Other rules
+- The silence deadline counts from the cycle in which a message arrived, and not the one in which
+  it was sealed. So a command can be in force until `max_age + max_silence` cycles after its own.
+- The count doesn't wrap around. After cycle 2^32 - 1, start again at 0 with new station numbers,
+  or old messages would be fresh again.
+- While `now` is below the highest that a receiver has been given, it's restrictive and rejects
+  everything. A `now` that's far in the future by mistake therefore calls for a new receiver.
+- A route that isn't in the plan isn't checked against it. If it's to another station, it has a
+  chance of one in 2^32 of clashing with each route that is.
+- A payload may be empty, and a station may have a route to itself.

@@ -1,3 +1,114 @@
 # unsent
-A message guard that folds the sender, the receiver and the cycle number into two CRCs without
-sending them, and works out from a mismatch what went wrong.
+A message guard for a narrow link, such as one between railway signaling cabinets. It folds the
+sender, the receiver and the cycle number into two CRCs without sending them, so a frame is just
+its payload and eight bytes. The receiver delivers fresh messages, says why it rejects the others,
+and turns restrictive after silence.
+
+Add it to a project with `stet add PATH/TO/THIS/FOLDER rail/unsent`.
+
+```stet
+import rail/unsent { Plan, Receiver, Route, Sender, Timing }
+
+fn main() {
+  west = Route { sender: 11, receiver: 1 }
+  east = Route { sender: 12, receiver: 1 }
+  plan = Plan.new([west, east])  // This fails if two routes could be confused.
+
+  var west_cabinet = Sender.new(plan, west), east_cabinet = Sender.new(plan, east)
+  timing = Timing { max_age: 2, max_lead: 0, max_silence: 3 }
+  var box = Receiver.new(plan, west, timing, now: 0)
+
+  frame = west_cabinet.seal("go", 1)
+  for arrival in [frame, frame, east_cabinet.seal("go", 1)] {
+    delivery = box.receive(arrival, now: 1) catch rejection {
+      Console.print("{rejection}")
+      continue
+    }
+
+    Console.print("delivered: {delivery.payload.utf8_lossy()}")
+  }
+
+  // Ask in every cycle, and only act on the last delivery while the link is live.
+  Console.print("cycle 4: {box.state(4)}, cycle 5: {box.state(5)}")
+}
+```
+```text
+delivered: go
+repeated: cycle 1 has already been delivered
+misrouted: it's from station 12
+cycle 4: live, cycle 5: restrictive
+```
+
+demo/main.stet runs a signal box over a simulated bad cable. To see it:
+`stet build demo/main.stet -o tmp/demo && tmp/demo`.
+
+## Calls
+Stations and cycles are `u32`s. The package reads no clock, so you pass it the cycle.
+
+| Call | What it does |
+|-|-|
+| `Plan.new(routes)` | Checks a network's routes. List them all, since only a listed route can be recognized. |
+| `Sender.new(plan, route)` | Makes the sending end of a route. |
+| `sender.seal(payload, cycle)` | Returns a frame. Each cycle has to be later than the last. |
+| `sender.trailer(payload, cycle)` | The same, but returns just the eight bytes, for your own buffer. |
+| `Receiver.new(plan, route, timing, now)` | Makes the receiving end. It listens to one route, and starts out restrictive. |
+| `receiver.receive(frame, now)` | Returns the payload and its cycle, or fails with a `Rejection`. |
+| `receiver.state(now)` | Returns `:live` for `max_silence` cycles after the one in which a message was accepted, and then `:restrictive`. |
+| `receiver.deadline` | The first cycle in which it will be restrictive. |
+
+The receive window runs from `now - max_age` to `now + max_lead`, and each of those limits can be
+up to 65,535. A rejection is the first of these that applies.
+
+| Rejection | Meaning |
+|-|-|
+| `:clock_went_back` | `now` is less than one that you passed before. |
+| `:too_short` | The frame has fewer than eight bytes. |
+| `:damaged` | The checks fit no route of the plan. |
+| `:wrong_receiver(route)` | It was sealed for another station. |
+| `:wrong_sender(route)` | It was sealed for this station, by another cabinet. |
+| `:stale(cycle)`, `:early(cycle)` | It was sealed before or after the window. |
+| `:before_start(cycle)` | It could have been accepted before a restart. A new receiver only takes cycles after its first `now + max_lead`. |
+| `:repeated(cycle)` | That cycle has been delivered. |
+| `:out_of_order(cycle)` | That cycle hasn't been delivered, but a later one has. |
+
+## The wire
+A frame is `payload, CRC-32, CRC-32C`. Both are the standard CRCs of `payload, cycle, sender,
+receiver`, and every number is four bytes, lowest first. Marking where frames end is the link's job.
+
+The receiver reads the payload once. It compares what's left of the checks with each route's
+precomputed remainder by one lookup, which also gives the cycle, so a wide window or a large plan
+adds no steps. checks.stet explains how.
+
+CRCs catch accidents, and not forgery. Random bytes are accepted with a chance of one in 2^64 for
+each cycle in the window, and are given a reason other than `:damaged` with a chance of one in 2^32
+for each route in the plan.
+
+## Speed
+bench/main.stet times sealing a message and receiving it. On one core of a Xeon server, the two
+together take about 35 ns for 8 or 64 bytes, 60 ns for 1 KB and 2 µs for 64 KB. Tracing a misrouted
+one takes about 10 ns more. A plan of a million routes is checked in 0.1 s.
+
+## What's proved
+- A receiver's deliveries have strictly rising cycles, whatever arrives and whatever `now` is.
+- An accepted frame is never accepted again. That holds across a restart too, if the new receiver
+  has the same timing and its count hasn't gone back.
+- An undamaged message on the receiver's route is delivered, with the payload and cycle that were
+  sealed, exactly when it's in the window and later than every cycle that was delivered or that's
+  barred after a start. One on another route of the plan is rejected, and that route is named. Both
+  suppose that `now` hasn't gone back.
+- A plan is refused exactly when some frame could fit two of its entries, at any cycles.
+- A rejection changes nothing in the receiver but its record of `now`, so it never postpones the
+  deadline.
+- The link is restrictive at first, and once more than `max_silence` cycles have passed since a
+  delivery. Only another delivery ends that.
+- A sender refuses exactly the cycles that aren't later than its last.
+- `receive` and `state` never panic, and they and `trailer` never allocate.
+
+## What's only tested
+- That the checks are the standard CRC-32 and CRC-32C, against a version that goes a bit at a time.
+- That damage is caught. Every flip of one, two or three bits is, for payloads of up to 64 bytes.
+  Heavier damage is tried at random.
+- That a cabinet that's missing from the plan is never taken for another that sends to the same
+  station.
+- The choice among the rejections other than the two for misrouting. The whole link is compared
+  with a model, under loss, delay, repeats, damage, misrouting and restarts.
