@@ -1,5 +1,5 @@
-// Times the package. With the argument `every-cycle`, it sends a message in each of the 2^32
-// cycles.
+// Times the package. With the argument `every-cycle`, it sends a message in each cycle from 1 to
+// the last, which takes a few minutes.
 import random
 import unsent { Plan, Receiver, Route, Sender, Timing }
 
