@@ -1,6 +1,10 @@
 # Notes
 
 ## Open questions about the spec
+- **May the checks cover the payload's size too?** The spec only names the sender, the receiver and
+  the cycle. With just those, a payload that starts `ff ff ff ff 00` could lose or gain a zero and
+  still be delivered, every time. So the size is folded in, unsent. Frames are no longer, but their
+  checks differ from those of earlier versions, so both ends of a link have to be updated together.
 - **Should a clash outside the receive window also be refused?** The spec only asks about clashes
   within it. But if two senders clash at far-apart cycles, a message that one sent long ago could
   be accepted again as the other's. So a plan is refused if two routes clash at any two cycles.

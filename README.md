@@ -1,8 +1,8 @@
 # unsent
 A message guard for a narrow link, such as one between railway signaling cabinets. It folds the
-sender, the receiver and the cycle number into two CRCs without sending them, so a frame is just
-its payload and eight bytes. The receiver delivers fresh messages, says why it rejects the others,
-and turns restrictive after silence.
+sender, the receiver, the cycle number and the size into two CRCs without sending them, so a frame
+is just its payload and eight bytes. The receiver delivers fresh messages, says why it rejects the
+others, and turns restrictive after silence.
 
 Add it to a project with `stet add PATH/TO/THIS/FOLDER rail/unsent`.
 
@@ -73,7 +73,12 @@ up to 65,535. A rejection is the first of these that applies.
 
 ## The wire
 A frame is `payload, CRC-32, CRC-32C`. Both are the standard CRCs of `payload, cycle, sender,
-receiver`, and every number is four bytes, lowest first. Marking where frames end is the link's job.
+receiver, size`, and every number is four bytes, lowest first. So "go" from station 11 to station 1
+in cycle 1 is `676f2894c06dc4ea300d` in hex. Marking where frames end is the link's job.
+
+The size is the payload's, modulo 2^32. Without it, the CRCs would miss a zero that's lost or gained
+after a payload's leading `ff ff ff ff`. Earlier versions left it out, so update both ends of a link
+together. Until then they reject each other's frames as damaged.
 
 The receiver reads the payload once. It compares what's left of the checks with each route's
 precomputed remainder by one lookup, which also gives the cycle, so a wide window or a large plan
@@ -107,7 +112,8 @@ one takes about 10 ns more. A plan of a million routes is checked in 0.1 s.
 ## What's only tested
 - That the checks are the standard CRC-32 and CRC-32C, against a version that goes a bit at a time.
 - That damage is caught. Every flip of one, two or three bits is, for payloads of up to 64 bytes.
-  Heavier damage is tried at random.
+  Heavier damage is tried at random. Bytes are lost and gained at every place in a frame, on long
+  runs and short bitmaps of 0x00 and 0xff and on generated payloads.
 - That a cabinet that's missing from the plan is never taken for another that sends to the same
   station.
 - The choice among the rejections other than the two for misrouting. The whole link is compared

@@ -2,17 +2,20 @@
 //
 // A frame is its payload, and then the CRC-32 and the CRC-32C of
 //
-//   payload, cycle, sender, receiver
+//   payload, cycle, sender, receiver, the payload's size
 //
-// where every number is four bytes, lowest first. The last three aren't sent.
+// where every number is four bytes, lowest first. The last four aren't sent.
+//
+// The size is there because a CRC can't count zeros while its register is clear, as it is after a
+// payload's first four bytes if they're all 0xff. One could then be lost or gained unnoticed.
 //
 // The two polynomials have no common factor, so a pair of checks stands for exactly one remainder
 // of division by their product. That allows one pass over the payload in place of two. Division is
-// linear, so the remainder is three parts xored together:
+// linear, so the remainder is four parts xored together:
 //
-//   the payload's remainder ^ the route's remainder ^ the cycle
+//   the payload's remainder ^ the size's remainder ^ the route's remainder ^ the cycle
 //
-// Taking out the payload's part leaves the residue. The cycle can only reach its low half, so the
+// Taking out the first two leaves the residue. The cycle can only reach its low half, so the
 // high half (the signature) says which route the frame was sealed for, and the low half then gives
 // the cycle. This is the same as trying every cycle of every route in turn.
 import crc
@@ -25,29 +28,34 @@ const crc32_polynomial: u32 = 0xedb8_8320
 const crc32c_polynomial: u32 = 0x82f6_3b78
 const both_checks = crc.Crc64.of(product(crc32_polynomial, crc32c_polynomial))
 
+// Where each unsent number is, in the bytes that follow the payload. The cycle comes first.
+const sender_at = 4
+const receiver_at = 8
+const size_at = 12
+const context_size = 16
+
 // Both CRCs start by inverting the first four bytes.
 const first_register: u64 = 0xffff_ffff
 
 const remainder_to_checks = LinearMap.of(checks_of_each_bit())
 const checks_to_remainder = LinearMap.of(inverse(checks_of_each_bit()))
+const size_to_remainder = LinearMap.of(remainder_of_each_size_bit())
 
 // What's left of a frame's checks once its payload is accounted for.
 pub type Residue { bits: u64 }
 
 // Returns the residue of every frame that's sealed for this route in cycle 0.
 pub fn Residue.of_route(sender: u32, receiver: u32) -> Residue {
-  var context = [u8(0); 12]
-  context.store_le32(4, sender)
-  context.store_le32(8, receiver)
+  var context = [u8(0); context_size]
+  context.store_le32(sender_at, sender)
+  context.store_le32(receiver_at, receiver)
 
   // Both CRCs end by inverting the result.
   Residue { bits: checks_to_remainder.apply(~raw_checks(context)) }
 }
 
 pub inline fn Residue.of_frame(payload: [u8], checks: u64) -> Residue {
-  Residue {
-    bits: both_checks.update_raw(first_register, payload) ^ checks_to_remainder.apply(checks),
-  }
+  Residue { bits: remainder_of(payload) ^ checks_to_remainder.apply(checks) }
 }
 
 // This is the same in every cycle. Two routes can be confused exactly when theirs are equal.
@@ -64,7 +72,7 @@ pub fn Residue.cycle_on(self, route: Residue) -> u32? {
 pub inline fn checks_for(payload: [u8], route: Residue, cycle: u32) -> u64 {
   claim Residue.of_frame(payload, result).cycle_on(route) == some(cycle)
 
-  remainder = both_checks.update_raw(first_register, payload) ^ route.bits ^ u64(cycle)
+  remainder = remainder_of(payload) ^ route.bits ^ u64(cycle)
   proof checks_give_back(remainder)
   remainder_to_checks.apply(remainder)
 }
@@ -79,6 +87,12 @@ pub spec fn cycle_of(frame: [u8], route: Residue) -> u32? {
   Residue.of_frame(frame[..frame.size - 8], frame.load_le64(frame.size - 8)).cycle_on(route)
 }
 
+// The part of the remainder that comes from the payload and its size.
+inline fn remainder_of(payload: [u8]) -> u64 {
+  size = u32.wrap(payload.size)
+  both_checks.update_raw(first_register, payload) ^ size_to_remainder.apply(u64(size))
+}
+
 // Both CRCs without their inversions, which makes them linear.
 fn raw_checks(bytes: [u8]) -> u64 {
   low = ~crc.crc32(~u32(0), bytes)
@@ -86,13 +100,24 @@ fn raw_checks(bytes: [u8]) -> u64 {
   u64(low) | (u64(high) << 32)
 }
 
-// A remainder acts as if it were xored into the first eight of the twelve unsent bytes.
+// A remainder acts as if it were xored into the first eight of the unsent bytes.
 fn checks_of_each_bit() -> [u64; 64] {
   var images = [u64(0); 64]
   for bit in 0..64 {
-    var context = [u8(0); 12]
+    var context = [u8(0); context_size]
     context.store_le64(0, u64(1) << bit)
     images[bit] = raw_checks(context)
+  }
+
+  images
+}
+
+fn remainder_of_each_size_bit() -> [u64; 64] {
+  var images = [u64(0); 64]
+  for bit in 0..32 {
+    var context = [u8(0); context_size]
+    context.store_le32(size_at, u32(1) << bit)
+    images[bit] = checks_to_remainder.apply(raw_checks(context))
   }
 
   images

@@ -25,9 +25,9 @@ test "the checks are the two standard CRCs, and give back their context" (
 }
 
 // The library divides short and long inputs by different methods.
-test "every payload size up to 300 bytes, and a long one" {
+test "every payload size up to 300 bytes, and two long ones" {
   var rng = random.new(1)
-  for size in List.filled_by(301, n => n) + [5000] {
+  for size in List.filled_by(301, n => n) + [5000, 70_000] {
     expect_plain_results(
       rng.bytes(size),
       u32.wrap(rng.next()),
@@ -42,6 +42,15 @@ test "each bit of a remainder comes back from its checks" {
   for bit in 0..64 {
     expect checks_to_remainder.apply(remainder_to_checks.apply(u64(1) << bit)) == u64(1) << bit
   }
+}
+
+test "zeros are counted wherever the register happens to be clear" (start: List<u8>, zeros: u16) {
+  if zeros == 0 { return }
+  cleared = concat([start, both_checks.update_raw(first_register, start).le_bytes()])
+  longer = cleared + List.filled(zeros, u8(0))
+  expect both_checks.update_raw(first_register, cleared) == 0
+  expect both_checks.update_raw(first_register, longer) == 0
+  expect Residue.of_frame(longer, 0).signature() != Residue.of_frame(cleared, 0).signature()
 }
 
 test "two senders to one receiver never share a signature" (a: u32, b: u32, receiver: u32) {

@@ -14,7 +14,7 @@ pub fn plain_crc(polynomial: u32, bytes: [u8]) -> u32 {
 
 pub fn plain_frame(payload: [u8], cycle: u32, sender: u32, receiver: u32) -> List<u8> {
   var covered = copy payload
-  for number in [cycle, sender, receiver] { covered.put_le32(number) }
+  for number in [cycle, sender, receiver, u32.wrap(payload.size)] { covered.put_le32(number) }
 
   var frame = copy payload
   frame.put_le32(plain_crc(0xedb8_8320, covered))

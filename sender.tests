@@ -1,3 +1,4 @@
+import codec
 import ./plain { plain_frame }
 
 const west = Route { sender: 11, receiver: 1 }
@@ -5,6 +6,13 @@ const west = Route { sender: 11, receiver: 1 }
 test "a frame is the payload and the two CRCs" (route: Route, payload: List<u8>, cycle: u32) {
   var sender = Sender.new(Plan.new([route]), route)
   expect sender.seal(payload, cycle) == plain_frame(payload, cycle, route.sender, route.receiver)
+}
+
+// This was worked out in Python. If it changes, stations that are already in service will reject
+// every frame from an updated one.
+test "the wire format is pinned by README.md's example" {
+  var sender = Sender.new(Plan.new([west]), west)
+  expect codec.hex(sender.seal("go", 1)) == "676f2894c06dc4ea300d"
 }
 
 test "a cycle is only sealed once, and the count doesn't wrap around" {

@@ -1,5 +1,5 @@
-// Guards messages on a narrow link. The sender, the receiver and the cycle number are folded into
-// two CRCs and never sent, and the receiver works out from a mismatch what went wrong.
+// Guards messages on a narrow link. The sender, the receiver, the cycle number and the size are
+// folded into two CRCs and never sent, and the receiver works out from a mismatch what went wrong.
 
 pub module
 

@@ -1,0 +1,80 @@
+// Rule 2, for the kinds of damage that a serial link does, on the payloads that it really carries.
+import ./unsent { Plan, Receiver, Route, Sender, Timing }
+
+const west = Route { sender: 11, receiver: 1 }
+const east = Route { sender: 12, receiver: 1 }
+const now: u32 = 127
+
+// A fresh frame, and a receiver that's ready to deliver it.
+type Link { receiver: Receiver, intact: List<u8> }
+
+fn Link.carrying(payload: [u8]) -> Link {
+  plan = Plan.new([west, east])
+  var sender = Sender.new(plan, west)
+  Link {
+    receiver: Receiver.new(plan, west, Timing { max_age: 3, max_lead: 1, max_silence: 5 }, 0),
+    intact: sender.seal(payload, now),
+  }
+}
+
+// Any other reason would mean that the checks fit some route and cycle, and so that the frame could
+// have been accepted at another time or place.
+fn Link.expect_caught(edit self, damaged: [u8]) {
+  expect @receiver.receive(damaged, now) fails rejection
+    and rejection == if damaged.size < 8 { :too_short } else { :damaged }
+}
+
+// Loses or gains up to `most` bytes in a row, at every place in the frame.
+fn expect_slips_caught(payload: [u8], most: Size) {
+  var link = Link.carrying(payload)
+  frame = copy link.intact
+  for at in 0..=frame.size {
+    for count in 1..=most {
+      for byte in [u8(0), 0xff] {
+        link.expect_caught(concat([frame[..at], List.filled(count, byte), frame[at..]]))
+      }
+
+      if at + count <= frame.size {
+        link.expect_caught(concat([frame[..at], frame[at + count..]]))
+        link.expect_caught(concat([frame[..at + count], frame[at..]]))
+      }
+    }
+  }
+
+  expect link.receiver.receive(frame, now).payload == payload
+}
+
+// Four bytes of 0xff clear a CRC's register, and zeros then leave it clear however many there are.
+test "a zero that's lost or gained after four bytes of 0xff is caught" {
+  var link = Link.carrying([0xff, 0xff, 0xff, 0xff, 0, 0, 1])
+  checks = copy link.intact[7..]
+  link.expect_caught(concat([[0xff, 0xff, 0xff, 0xff, 0, 1], checks]))
+  link.expect_caught(concat([[0xff, 0xff, 0xff, 0xff, 0, 0, 0, 1], checks]))
+}
+
+// But for the size, these are the checks of three bytes of 0xff in cycle 128.
+test "a lost 0xff doesn't pass as a message of the next cycle" {
+  var link = Link.carrying([0xff, 0xff, 0xff, 0xff])
+  link.expect_caught(copy link.intact[1..])
+}
+
+test "lost or gained bytes are caught in every bitmap of up to eight 0x00s and 0xffs" {
+  for size in 0..=8 {
+    for pattern in 0..1 << size {
+      expect_slips_caught(List.filled_by(size, at => u8(0xff * ((pattern >> at) & 1))), most: 2)
+    }
+  }
+}
+
+test "lost or gained bytes are caught in long runs" {
+  ones = List.filled(each(0, 3, 4, 5, 8, 70), u8(0xff))
+  zeros = List.filled(each(1, 8, 70), u8(0))
+  expect_slips_caught(concat([ones, zeros, [1]]), most: 9)
+  expect_slips_caught(concat([zeros, ones]), most: 9)
+}
+
+type Payload = List<u8> where it.size <= 40
+
+test "lost or gained bytes are caught in any payload" (payload: Payload) {
+  expect_slips_caught(payload, most: 2)
+}
