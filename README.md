@@ -111,9 +111,13 @@ one takes about 10 ns more. A plan of a million routes is checked in 0.1 s.
 
 ## What's only tested
 - That the checks are the standard CRC-32 and CRC-32C, against a version that goes a bit at a time.
-- That damage is caught. Every flip of one, two or three bits is, for payloads of up to 64 bytes.
-  Heavier damage is tried at random. Bytes are lost and gained at every place in a frame, on long
-  runs and short bitmaps of 0x00 and 0xff and on generated payloads.
+- That damage is caught.
+  - For every payload of up to 64 bytes, a frame is rejected if one, two or three bits are flipped,
+    or any within 26 in a row, counting each byte's lowest bit first.
+  - Bytes are lost and gained at every place in a frame, on long runs and short bitmaps of 0x00 and
+    0xff and on generated payloads.
+  - Longer bursts, a stuck line, frames that are split or run together and scattered flips are
+    tried on generated payloads.
 - That a cabinet that's missing from the plan is never taken for another that sends to the same
   station.
 - The choice among the rejections other than the two for misrouting. The whole link is compared

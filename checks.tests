@@ -58,21 +58,49 @@ test "two senders to one receiver never share a signature" (a: u32, b: u32, rece
     == a ^ b
 }
 
-// Damage changes the signature in a way that depends only on how far each flipped bit is from the
-// frame's end, and the changes combine by xor. So this covers every payload of up to 64 bytes.
-test "flipping one, two or three bits always changes the signature" {
-  size = 64
+// Returns how the signature changes when each bit of a frame is flipped, in the order that they're
+// sent. That depends only on how far the bit is from the frame's end, and the changes combine by
+// xor. So what's true of these is true of every payload of up to this size.
+fn signature_changes(size: Size) -> List<u32> {
   intact = Residue.of_frame(List.filled(size, u8(0)), 0).signature()
-  changes = List.filled_by(8 * (size + checks_size), bit => {
+  List.filled_by(8 * (size + checks_size), bit => {
     var frame = List.filled(size + checks_size, u8(0))
     frame[bit / 8] = u8(1) << (bit % 8)
     Residue.of_frame(frame[..size], frame.load_le64(size)).signature() ^ intact
   })
+}
 
+// Whether no choice of one or more of the changes cancels out, by Gaussian elimination.
+fn never_cancel(changes: [u32]) -> Bool {
+  var reduced = List<u32>()
+  for change in changes {
+    var rest = change
+    for earlier in reduced { rest = min(rest, rest ^ earlier) }
+    if rest == 0 { return false }
+    reduced.push(rest)
+  }
+
+  true
+}
+
+expect never_cancel([3, 5, 7]) and not never_cancel([3, 5, 6])
+
+test "flipping one, two or three bits always changes the signature" {
+  changes = signature_changes(64)
   singles = Set.of(changes)
   expect not singles.has(0)
   expect singles.size == changes.size
   for i, change in changes {
     expect changes[..i].all(other => not singles.has(change ^ other))
   }
+}
+
+test "any damage within 26 bits in a row changes the signature" {
+  changes = signature_changes(64)
+  for start in 0..=changes.size - 26 { expect never_cancel(changes[start..start + 26]) }
+}
+
+// So however many zeros a clear register hides, the size gives them away.
+test "no two sizes change the signature alike" {
+  expect never_cancel(List.filled_by(32, bit => u32(size_to_remainder.apply(u64(1) << bit) >> 32)))
 }

@@ -78,3 +78,49 @@ type Payload = List<u8> where it.size <= 40
 test "lost or gained bytes are caught in any payload" (payload: Payload) {
   expect_slips_caught(payload, most: 2)
 }
+
+// Tries noise, and a line that's stuck low or high, for spells that start at every bit.
+fn expect_bursts_caught(payload: [u8], noise: u64) {
+  var link = Link.carrying(payload)
+  bits = 8 * link.intact.size
+  for length in [9, 32, 33, 64, 65, bits] {
+    for start in 0..=bits - length {
+      var noisy = copy link.intact, low = copy link.intact, high = copy link.intact
+      for bit in start..start + length {
+        mask = u8(1) << (bit % 8)
+        if bit == start or (noise >> ((bit - start) % 64)) & 1 == 1 { noisy[bit / 8] ^= mask }
+        low[bit / 8] &= ~mask
+        high[bit / 8] |= mask
+      }
+
+      for damaged in [noisy, low, high] {
+        if damaged != link.intact { link.expect_caught(damaged) }
+      }
+    }
+  }
+}
+
+test "bursts are caught in any payload" (payload: Payload, noise: u64) {
+  expect_bursts_caught(payload, noise)
+}
+
+test "bursts are caught in long runs" {
+  ones = List.filled(each(0, 4, 20), u8(0xff))
+  zeros = List.filled(each(0, 20), u8(0))
+  expect_bursts_caught(ones + zeros, noise: ~u64(0))
+}
+
+test "frames whose ends are marked in the wrong place are caught" (first: Payload, next: Payload) {
+  var link = Link.carrying(first)
+  both = link.intact + Link.carrying(next).intact
+  for at in 0..=both.size {
+    if at == link.intact.size { continue }
+    for piece in [both[..at], both[at..]] { link.expect_caught(piece) }
+  }
+}
+
+test "a payload with another message's checks is caught" (first: Payload, next: Payload) {
+  if first == next { return }
+  var link = Link.carrying(first)
+  link.expect_caught(concat([next, link.intact[first.size..]]))
+}
