@@ -101,6 +101,10 @@ one takes about 10 ns more. A plan of a million routes is checked in 0.1 s.
   sealed, exactly when it's in the window and later than every cycle that was delivered or that's
   barred after a start. One on another route of the plan is rejected, and that route is named. Both
   suppose that `now` hasn't gone back.
+- The reason for every rejection is true, whatever the frame. In particular, `:repeated` is only
+  given for a cycle that this receiver delivered, `:out_of_order` for one that it didn't, and
+  `:damaged` when the checks fit no route of the plan. After any history of calls, an undamaged
+  message gets the first reason in the table that applies.
 - A plan is refused exactly when some frame could fit two of its entries, at any cycles.
 - A rejection changes nothing in the receiver but its record of `now`, so it never postpones the
   deadline.
@@ -120,5 +124,6 @@ one takes about 10 ns more. A plan of a million routes is checked in 0.1 s.
     tried on generated payloads.
 - That a cabinet that's missing from the plan is never taken for another that sends to the same
   station.
-- The choice among the rejections other than the two for misrouting. The whole link is compared
-  with a model, under loss, delay, repeats, damage, misrouting and restarts.
+
+The whole link is also compared with a model, under loss, delay, repeats, damage, misrouting and
+restarts.

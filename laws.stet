@@ -45,6 +45,58 @@ fn handle(edit receiver: Receiver, event: Event) -> u32? {
   }
 }
 
+spec fn Event.now(self) -> u32 {
+  match self {
+    :arrival(_, now) | :poll(now) => now
+  }
+}
+
+// Whatever has happened since a receiver started, a message on its route is delivered as it was
+// sealed, or else gets the first rejection in README.md's table that applies. What's expected comes
+// only from what a caller has seen, and not from the receiver's own records.
+pub fn first_true_reason_is_given(
+  plan: Plan,
+  route: Route,
+  timing: Timing,
+  started: u32,
+  events: [Event],
+  payload: [u8],
+  cycle: u32,
+  now: u32,
+) -> Bool {
+  proved require plan.has(route) and started <= now
+  proved require every event in events { event.now() <= now }
+  claim succeeds and result
+
+  var receiver = Receiver.new(plan, route, timing, started), delivered = List<u32>()
+  for event in events {
+    invariant receiver.history == delivered and receiver.clock <= now
+    invariant receiver.route == route and receiver.timing == timing
+    invariant receiver.start_cycle == started + timing.max_lead
+
+    if handle(edit receiver, event) is some(earlier) { delivered.push(earlier) }
+  }
+
+  expected: Rejection? = if cycle < Int(now) - timing.max_age {
+    :stale(cycle)
+  } else if cycle > Int(now) + timing.max_lead {
+    :early(cycle)
+  } else if cycle <= Int(started) + timing.max_lead {
+    :before_start(cycle)
+  } else if delivered.has(cycle) {
+    :repeated(cycle)
+  } else if delivered.any(other => other > cycle) {
+    :out_of_order(cycle)
+  } else {
+    none
+  }
+
+  var sender = Sender.new(plan, route)
+  frame = sender.seal(payload, cycle)
+  delivery = receiver.receive(frame, now) catch rejection { return expected == rejection }
+  expected is none and delivery.cycle == cycle and delivery.payload == payload
+}
+
 pub fn deliveries_are_in_order(edit receiver: Receiver, events: [Event]) -> List<u32> {
   claim every i in 0..result.size {
     every j in 0..i { result[j] < result[i] }

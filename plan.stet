@@ -30,6 +30,7 @@ NotInPlan is Shown {
 
 // Copies of a plan share its table, so each receiver can keep one.
 pub type Plan { by_signature: Frozen<Map<u32, Route>> }
+  claim every signature, route in @by_signature.value { residue_of(route).signature() == signature }
 
 // Refuses the routes if two could be confused at any two cycles. Looking only within the receive
 // window would let an old message on one route pass as a fresh one on the other.

@@ -1,5 +1,5 @@
 // The receiving end of a route.
-part laws
+part laws, reasons
 
 import ./checks { Residue, checks_size, cycle_of }
 import ./plan { NotInPlan, Plan, Route, residue_of }
@@ -66,10 +66,27 @@ pub unique type Receiver {
   // A ring of the cycles that were delivered, with a slot for each one in the window. It only
   // serves to tell a repeat from a message that was overtaken.
   delivered: List<u32?>,
+  // Every cycle that this receiver has delivered, in order.
+  history: ProofOnly<List<u32>>,
   // The first cycle in which the link is restrictive, unless another message is accepted.
   pub readonly deadline: Int,
 } where delivered.size.is_power_of_two()
   claim @residue == residue_of(@route) and @plan.has(@route)
+  claim @start_cycle <= @newest_cycle <= @clock + @timing.max_lead
+  claim every cycle in @history { @start_cycle < cycle <= @newest_cycle }
+  claim @newest_cycle == if @history.last() is some(last) { Int(last) } else { @start_cycle }
+
+  // The ring holds nothing but deliveries, and only forgets those that have left the window.
+  claim @delivered.size > @timing.max_age + @timing.max_lead
+  claim every slot in @delivered {
+    if slot is some(cycle) { @history.has(cycle) }
+  }
+
+  claim every cycle in @history {
+    if cycle > @newest_cycle - @delivered.size {
+      @delivered[cycle % @delivered.size] == some(cycle)
+    }
+  }
 
 // Makes a receiver that starts out restrictive, and accepts cycles after `now + timing.max_lead`.
 // One that ran before a restart could have accepted any of the others.
@@ -82,6 +99,9 @@ pub fn Receiver.new(plan: Plan, route: Route, timing: Timing, now: u32) -> Recei
 
   claim if succeeds { result.clock == now and result.is_silent() }
   claim if succeeds { result.newest_cycle == now + timing.max_lead }
+  claim if succeeds {
+    result.start_cycle == now + timing.max_lead and result.history.is_empty()
+  }
 
   if not plan.has(route) { fail NotInPlan { route } }
   start_cycle = Int(now) + timing.max_lead
@@ -95,6 +115,7 @@ pub fn Receiver.new(plan: Plan, route: Route, timing: Timing, now: u32) -> Recei
     start_cycle,
     newest_cycle: start_cycle,
     delivered: List.filled(slots, none),
+    history: proof_only([]),
     deadline: now,
   }
 }
@@ -118,9 +139,15 @@ pub fn Receiver.receive(edit self, frame: [u8], now: u32) -> Delivery fails Reje
     @newest_cycle == result.cycle and @deadline == now + @timing.max_silence + 1
   }
 
+  claim if succeeds { @history == old @history + [result.cycle] }
+
+  // The reason that it gives is true.
+  claim if now < old @clock { fails :clock_went_back }
+  claim if fails rejection { (old self).is_true_of(rejection, frame, now) }
+
   // A rejection only moves the clock, so it can't postpone the deadline.
   claim if fails { identical(self, Receiver { ..old self, clock: @clock }) }
-  claim @clock == max(old @clock, now)
+  claim @clock == max(old @clock, now) and @start_cycle == old @start_cycle
   claim identical(@plan, old @plan) and @route == old @route and @timing == old @timing
   claim never allocates
   claim never panics
@@ -134,8 +161,9 @@ pub fn Receiver.receive(edit self, frame: [u8], now: u32) -> Delivery fails Reje
   cycle = residue.cycle_on(@residue) else fail @explain_mismatch(residue)
   if @objection_to(cycle) is some(rejection) { fail rejection }
 
-  @newest_cycle = cycle
   @delivered[@slot_of(cycle)] = cycle
+  @newest_cycle = cycle
+  @history = proof_only(@history + [cycle])
   @deadline = Int(now) + @timing.max_silence + 1
   Delivery { cycle, payload }
 }
@@ -168,6 +196,10 @@ fn Receiver.objection_to(self, cycle: u32) -> Rejection? {
   if @delivered[@slot_of(cycle)] == cycle { :repeated(cycle) } else { :out_of_order(cycle) }
 }
 
-fn Receiver.slot_of(self, cycle: u32) -> Size { Int(cycle) & (@delivered.size - 1) }
+fn Receiver.slot_of(self, cycle: u32) -> Size {
+  claim result == cycle % @delivered.size
+
+  Int(cycle) & (@delivered.size - 1)
+}
 
 spec fn Receiver.is_silent(self) -> Bool { @deadline <= @clock }
