@@ -71,6 +71,14 @@ up to 65,535. A rejection is the first of these that applies.
 | `:repeated(cycle)` | That cycle has been delivered. |
 | `:out_of_order(cycle)` | That cycle hasn't been delivered, but a later one has. |
 
+## Restarts
+A new receiver doesn't know what the last one delivered, so it bars every cycle up to its first
+`now + max_lead`. **That sum mustn't be less than the old receiver's highest,** or a message could be
+delivered twice or out of order, and the package can't check this for you. So keep the count going
+across a restart, and stop using the old receiver. If you lower `max_lead` by n, give `Receiver.new`
+a `now` that's n cycles ahead, and it will be restrictive until then. The plan, `max_age` and
+`max_silence` can change freely.
+
 ## The wire
 A frame is `payload, CRC-32, CRC-32C`. Both are the standard CRCs of `payload, cycle, sender,
 receiver, size`, and every number is four bytes, lowest first. So "go" from station 11 to station 1
@@ -94,9 +102,11 @@ together take about 35 ns for 8 or 64 bytes, 60 ns for 1 KB and 2 µs for 64 KB.
 one takes about 10 ns more. A plan of a million routes is checked in 0.1 s.
 
 ## What's proved
-- A receiver's deliveries have strictly rising cycles, whatever arrives and whatever `now` is.
-- An accepted frame is never accepted again. That holds across a restart too, if the new receiver
-  has the same timing and its count hasn't gone back.
+- A receiver's deliveries have strictly rising cycles, and an accepted frame is never accepted
+  again, whatever arrives and whatever `now` is.
+- Both hold across any number of restarts, with any change of plan or timing, if no restart lowers
+  `now + max_lead`, or at least none takes it below a cycle that was delivered. Keeping to that is
+  the caller's job.
 - An undamaged message on the receiver's route is delivered, with the payload and cycle that were
   sealed, exactly when it's in the window and later than every cycle that was delivered or that's
   barred after a start. One on another route of the plan is rejected, and that route is named. Both

@@ -112,13 +112,43 @@ pub fn deliveries_are_in_order(edit receiver: Receiver, events: [Event]) -> List
   cycles
 }
 
-// Once a frame is accepted, it's rejected ever after, even if the receiver is restarted in between.
+// One receiver, from its start until it's replaced.
+pub data Run { plan: Plan, timing: Timing, started: u32, events: List<Event> }
+
+// Deliveries stay in order through any number of restarts, with any change of plan or timing, up to
+// the first one that moves the window's leading end back past a cycle that was delivered.
+pub fn restarts_keep_the_order(route: Route, runs: [Run]) -> List<u32> {
+  claim every i in 0..result.size {
+    every j in 0..i { result[j] < result[i] }
+  }
+
+  var cycles = List<u32>(), window_end = 0
+  for run in runs {
+    invariant every cycle in cycles { cycle <= window_end }
+
+    new_end = Int(run.started) + run.timing.max_lead
+    if new_end < window_end and cycles.any(cycle => cycle > new_end) { break }
+    var receiver = Receiver.new(run.plan, route, run.timing, run.started) catch _ { continue }
+    for event in run.events {
+      invariant every cycle in cycles { cycle <= receiver.newest_cycle }
+
+      if handle(edit receiver, event) is some(cycle) { cycles.push(cycle) }
+    }
+
+    window_end = Int(receiver.clock) + receiver.timing.max_lead
+  }
+
+  cycles
+}
+
+// Once a frame is accepted, it's rejected ever after, even if the receiver is restarted in between
+// with other timing, as long as that doesn't move the window's leading end back.
 pub fn replay_is_rejected(
   edit receiver: Receiver,
   plan: Plan,
   frame: [u8],
   now: u32,
-  restart: u32?,
+  restart: (u32, Timing)?,
   events: [Event],
   later: u32,
 ) -> Bool {
@@ -126,8 +156,9 @@ pub fn replay_is_rejected(
 
   cycle = (receiver.receive(frame, now) catch _ { return true }).cycle
   spec residue = receiver.residue
-  if restart is some(at) and at >= now {
-    receiver = Receiver.new(plan, receiver.route, receiver.timing, at) catch _ { return true }
+  window_end = Int(now) + receiver.timing.max_lead
+  if restart is some((at, timing)) and Int(at) + timing.max_lead >= window_end {
+    receiver = Receiver.new(plan, receiver.route, timing, at) catch _ { return true }
   }
 
   for event in events {

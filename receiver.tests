@@ -98,6 +98,25 @@ test "a restart doesn't let a message in again" {
   expect after.receive(frame(102), 101) succeeds
 }
 
+test "a restart doesn't let in a message that was overtaken" {
+  var before = started_at(0)
+  expect before.receive(frame(101), 100) succeeds
+  var after = started_at(100, Timing { ..usual, max_age: 50 })
+  expect after.receive(frame(99), 100) fails :before_start(99)
+}
+
+// README.md tells the caller to do this.
+test "max_lead is lowered safely by starting that many cycles later" {
+  var before = started_at(0, Timing { ..usual, max_lead: 5 })
+  expect before.receive(frame(105), 100) succeeds
+  var after = started_at(100 + 4, Timing { ..usual, max_lead: 1 })
+  expect after.receive(frame(101), 100) fails :clock_went_back
+  expect after.state(100) is :restrictive
+  expect after.receive(frame(104), 104) fails :before_start(104)
+  expect after.receive(frame(105), 104) fails :before_start(105)
+  expect after.receive(frame(106), 105) succeeds
+}
+
 test "the last cycle is delivered, and the count doesn't wrap around" {
   last: u32 = 0xffff_ffff
   var receiver = started_at(last - 5)

@@ -60,8 +60,16 @@ fn run_link(seed: u32, timing: Timing, first_cycle: u32, cycles: Size) -> Set<Te
     }
 
     if rng.chance(0.02) {
-      receiver = Receiver.new(plan, routes[0], timing, now)
-      model = Model { timing, started: now, accepted: model.accepted }
+      // Any change of timing is safe that doesn't lower max_lead.
+      changed = Timing {
+        max_age: u16(rng.below(Int(timing.max_age) + 2)),
+        max_lead: model.timing.max_lead + u16(rng.below(2)),
+        max_silence: u32(rng.below(Int(timing.max_silence) + 2)),
+      }
+
+      next_timing = if rng.chance(0.5) { changed } else { model.timing }
+      receiver = Receiver.new(plan, routes[0], next_timing, now)
+      model = Model { timing: next_timing, started: now, accepted: model.accepted }
     }
 
     recent = wire.last_items(routes.size * (lead + timing.max_age + 3))
