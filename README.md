@@ -134,6 +134,7 @@ one takes about 10 ns more. A plan of a million routes is checked in 0.1 s.
     tried on generated payloads.
 - That a cabinet that's missing from the plan is never taken for another that sends to the same
   station.
+- The text of each rejection and refusal.
 - That the compiler stops an importer from copying a sender or a receiver, or changing their fields.
   The proofs rely on that.
 

@@ -45,3 +45,12 @@ test "a network of 100 stations that all talk to each other is accepted" {
   plan = Plan.new(routes)
   expect routes.all(route => plan.has(route))
 }
+
+test "a refusal's text names the routes at fault" {
+  expect Plan.new([west, west]) fails twice and "{twice}" == "route 11 to 1 is listed twice"
+
+  other = clashing_with(west, 2)
+  expect Plan.new([west, Route { sender: 12, receiver: 1 }, other]) fails clash
+    and "{clash}"
+      == "route 11 to 1 could be confused with route {other.sender} to 2: renumber a station"
+}

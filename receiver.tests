@@ -183,3 +183,19 @@ test "a count that wraps around leaves the link restrictive" {
   expect receiver.state(last) is :live
   expect receiver.state(0) is :restrictive
 }
+
+fn text_of(rejection: Rejection) -> Text { "{rejection}" }
+
+// An operator acts on these words, so they have to be as true as the case that they stand for.
+test text_of {
+  :clock_went_back              => "the receiver's cycle count went backward"
+  :too_short                    => "too short to hold its checks"
+  :damaged                      => "damaged, or from a route that isn't in the plan"
+  :wrong_sender(east)           => "misrouted: it's from station 12"
+  :wrong_receiver(west_to_yard) => "misrouted: it's from station 11 to 2"
+  :stale(7)                     => "stale: it was sealed in cycle 7"
+  :early(7)                     => "early: it was sealed for cycle 7"
+  :before_start(7)              => "cycle 7 may have been delivered before this receiver started"
+  :repeated(7)                  => "repeated: cycle 7 has already been delivered"
+  :out_of_order(7)              => "out of order: cycle 7 was overtaken by a later one"
+}

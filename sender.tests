@@ -26,3 +26,14 @@ test "a cycle is only sealed once, and the count doesn't wrap around" {
 test "a route that the plan hasn't checked can't send" {
   expect Sender.new(Plan.new([west]), Route { sender: 12, receiver: 1 }) fails NotInPlan { .. }
 }
+
+test "a refusal's text names the route or the cycles at fault" {
+  plan = Plan.new([west])
+  expect Sender.new(plan, Route { sender: 12, receiver: 1 }) fails missing
+    and "{missing}" == "route 12 to 1 isn't in the plan"
+
+  var sender = Sender.new(plan, west)
+  expect sender.seal("proceed", 9) succeeds
+  expect sender.seal("stop", 7) fails used
+    and "{used}" == "can't seal cycle 7, since cycle 9 has been sealed"
+}
