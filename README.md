@@ -111,6 +111,8 @@ one takes about 10 ns more. A plan of a million routes is checked in 0.1 s.
   sealed, exactly when it's in the window and later than every cycle that was delivered or that's
   barred after a start. One on another route of the plan is rejected, and that route is named. Both
   suppose that `now` hasn't gone back.
+- An undamaged message from another cabinet to the same station is never accepted, or blamed on
+  a third cabinet that sends there, even if its sender is missing from the plan.
 - The reason for every rejection is true, whatever the frame. In particular, `:repeated` is only
   given for a cycle that this receiver delivered, `:out_of_order` for one that it didn't, and
   `:damaged` when the checks fit no route of the plan. After any history of calls, an undamaged
@@ -132,8 +134,6 @@ one takes about 10 ns more. A plan of a million routes is checked in 0.1 s.
     0xff and on generated payloads.
   - Longer bursts, a stuck line, frames that are split or run together and scattered flips are
     tried on generated payloads.
-- That a cabinet that's missing from the plan is never taken for another that sends to the same
-  station.
 - The text of each rejection and refusal.
 - That the compiler stops an importer from copying a sender or a receiver, or changing their fields.
   The proofs rely on that.

@@ -28,8 +28,7 @@ const crc32_polynomial: u32 = 0xedb8_8320
 const crc32c_polynomial: u32 = 0x82f6_3b78
 const both_checks = crc.Crc64.of(product(crc32_polynomial, crc32c_polynomial))
 
-// Where each unsent number is, in the bytes that follow the payload. The cycle comes first.
-const sender_at = 4
+// Where these are in the unsent bytes, which start with the cycle and the sender.
 const receiver_at = 8
 const size_at = 12
 const context_size = 16
@@ -47,11 +46,17 @@ pub type Residue { bits: u64 }
 // Returns the residue of every frame that's sealed for this route in cycle 0.
 pub fn Residue.of_route(sender: u32, receiver: u32) -> Residue {
   var context = [u8(0); context_size]
-  context.store_le32(sender_at, sender)
   context.store_le32(receiver_at, receiver)
 
-  // Both CRCs end by inverting the result.
-  Residue { bits: checks_to_remainder.apply(~raw_checks(context)) }
+  // Both CRCs end by inverting the result. A remainder lines up with the first eight unsent bytes,
+  // so the sender goes straight into its high half, as the cycle does into its low half.
+  Residue { bits: checks_to_remainder.apply(~raw_checks(context)) ^ (u64(sender) << 32) }
+}
+
+pub proof fn senders_differ(a: u32, b: u32, receiver: u32) {
+  require a != b
+
+  claim Residue.of_route(a, receiver).signature() != Residue.of_route(b, receiver).signature()
 }
 
 pub inline fn Residue.of_frame(payload: [u8], checks: u64) -> Residue {

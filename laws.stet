@@ -29,6 +29,31 @@ pub fn sealed_message_is_judged_truly(
   route == own and is_fresh and delivery.cycle == cycle and delivery.payload == payload
 }
 
+// Another cabinet's message to this station is never accepted, and nor is a third cabinet blamed
+// for it, even if its sender was set up from a different plan and isn't in the receiver's.
+pub fn wrong_cabinet_is_rejected(
+  edit receiver: Receiver,
+  cabinet: u32,
+  payload: [u8],
+  cycle: u32,
+  now: u32,
+) -> Bool {
+  proved require cabinet != receiver.route.sender
+  claim succeeds and result
+
+  route = Route { sender: cabinet, receiver: receiver.route.receiver }
+  proof senders_differ(cabinet, receiver.route.sender, route.receiver)
+  var sender = Sender.new(Plan.new([route]), route)
+  frame = sender.seal(payload, cycle)
+  _ = receiver.receive(frame, now) catch rejection {
+    :wrong_sender(blamed) = rejection else return true
+    proof if blamed != route { senders_differ(cabinet, blamed.sender, route.receiver) }
+    return blamed == route
+  }
+
+  false
+}
+
 pub type Event = arrival(List<u8>, u32) | poll(u32)
 
 // Makes one call, and returns the cycle of the message that it delivered, if any.

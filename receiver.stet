@@ -1,7 +1,7 @@
 // The receiving end of a route.
 part laws, reasons
 
-import ./checks { Residue, checks_size, cycle_of }
+import ./checks { Residue, checks_size, cycle_of, senders_differ }
 import ./plan { NotInPlan, Plan, Route, residue_of }
 import ./sender { Sender }
 
