@@ -117,11 +117,13 @@ one takes about 10 ns more. A plan of a million routes is checked in 0.1 s.
   given for a cycle that this receiver delivered, `:out_of_order` for one that it didn't, and
   `:damaged` when the checks fit no route of the plan. After any history of calls, an undamaged
   message gets the first reason in the table that applies.
-- A plan is refused exactly when some frame could fit two of its entries, at any cycles.
+- A plan is refused exactly when some frame could fit two of its entries, at any cycles, and
+  the refusal names two such entries. A sender or a receiver is made exactly for a listed route.
 - A rejection changes nothing in the receiver but its record of `now`, so it never postpones the
   deadline.
 - The link is restrictive at first, and once more than `max_silence` cycles have passed since a
-  delivery. Only another delivery ends that.
+  delivery. Only another delivery ends that. Before the deadline it's live, unless `now` is less
+  than one that was passed before.
 - A sender refuses exactly the cycles that aren't later than its last.
 - `receive` and `state` never panic, and they and `trailer` never allocate.
 

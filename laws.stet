@@ -197,7 +197,7 @@ pub fn replay_is_rejected(
 }
 
 // Whatever is rejected after a delivery, the link is restrictive once max_silence cycles have
-// passed.
+// passed, and not before unless the count goes back.
 pub fn rejections_do_not_keep_it_live(
   edit receiver: Receiver,
   frame: [u8],
@@ -206,11 +206,18 @@ pub fn rejections_do_not_keep_it_live(
   later: u32,
 ) -> State? {
   claim if later > now + old receiver.timing.max_silence { result is not some(:live) }
+  claim if result is some(:restrictive) {
+    later > now + old receiver.timing.max_silence
+      or later < now
+      or any event in events { later < event.now() }
+  }
 
   _ = receiver.receive(frame, now) catch _ { return none }
   spec deadline = receiver.deadline
-  for event in events {
+  for at, event in events {
     invariant receiver.deadline == deadline
+    invariant receiver.clock == now
+      or any earlier in events[..at] { receiver.clock == earlier.now() }
 
     if handle(edit receiver, event) is not none { return none }
   }

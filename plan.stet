@@ -45,6 +45,18 @@ pub fn Plan.new(routes: [Route]) -> Plan fails BadPlan {
     every route: Route { result.has(route) == routes.has(route) }
   }
 
+  // A refusal names routes that are really at fault.
+  claim if fails :listed_twice(route) {
+    any i in 0..routes.size { routes[i] == route and routes[..i].has(route) }
+  }
+
+  claim if fails :confusable(a, b) {
+    a != b
+      and routes.has(a)
+      and routes.has(b)
+      and residue_of(a).signature() == residue_of(b).signature()
+  }
+
   var by_signature = Map<u32, Route>()
   for at, route in routes {
     invariant every key, listed in by_signature {

@@ -15,6 +15,11 @@ CycleUsed is Shown {
 }
 
 pub fn Sender.new(plan: Plan, route: Route) -> Sender fails NotInPlan {
+  claim succeeds == plan.has(route)
+  claim if succeeds {
+    result.route == residue_of(route) and result.last_cycle is none
+  }
+
   if not plan.has(route) { fail NotInPlan { route } }
   Sender { route: residue_of(route), last_cycle: none }
 }
