@@ -94,9 +94,10 @@ pub spec fn cycle_of(frame: [u8], route: Residue) -> u32? {
 
 // The part of the remainder that comes from the payload and its size.
 inline fn remainder_of(payload: [u8]) -> u64 {
-  size = u32.wrap(payload.size)
-  both_checks.update_raw(first_register, payload) ^ size_to_remainder.apply(u64(size))
+  both_checks.update_raw(first_register, payload) ^ remainder_of_size(payload.size)
 }
+
+inline fn remainder_of_size(size: Size) -> u64 { size_to_remainder.apply(u64(u32.wrap(size))) }
 
 // Both CRCs without their inversions, which makes them linear.
 fn raw_checks(bytes: [u8]) -> u64 {

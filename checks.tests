@@ -102,5 +102,11 @@ test "any damage within 26 bits in a row changes the signature" {
 
 // So however many zeros a clear register hides, the size gives them away.
 test "no two sizes change the signature alike" {
-  expect never_cancel(List.filled_by(32, bit => u32(size_to_remainder.apply(u64(1) << bit) >> 32)))
+  expect never_cancel(List.filled_by(32, bit => u32(remainder_of_size(1 << bit) >> 32)))
+}
+
+test "a size's remainder gives the checks of its four bytes, however large it is" (size: u32) {
+  zeros = List.filled(12, u8(0))
+  expect remainder_to_checks.apply(remainder_of_size(size))
+    == raw_checks(concat([zeros, size.le_bytes()]))
 }
