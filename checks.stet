@@ -77,8 +77,12 @@ pub fn Residue.cycle_on(self, route: Residue) -> u32? {
 pub inline fn checks_for(payload: [u8], route: Residue, cycle: u32) -> u64 {
   claim Residue.of_frame(payload, result).cycle_on(route) == some(cycle)
 
-  remainder = remainder_of(payload) ^ route.bits ^ u64(cycle)
+  payload_part = remainder_of(payload)
+  remainder = payload_part ^ route.bits ^ u64(cycle)
   proof checks_give_back(remainder)
+
+  // The proof finds this by itself, but only after a long search.
+  prove payload_part ^ remainder ^ route.bits == u64(cycle) by bits
   remainder_to_checks.apply(remainder)
 }
 
