@@ -3,7 +3,7 @@
 ## Open questions about the spec
 - **May the checks cover the payload's size too?** The spec only names the sender, the receiver and
   the cycle. With just those, a payload that starts `ff ff ff ff 00` could lose or gain a zero and
-  still be delivered, every time. So the size is folded in, unsent. Frames are no longer, but their
+  still be delivered, every time. So the size is folded in, unsent. Frames don't grow, but their
   checks differ from those of earlier versions, so both ends of a link have to be updated together.
 - **Who keeps rule 1 across a restart?** The spec doesn't mention restarts, and the package saves
   nothing. A new receiver bars the cycles up to its `now + max_lead`, which is enough unless the

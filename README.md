@@ -73,11 +73,11 @@ up to 65,535. A rejection is the first of these that applies.
 
 ## Restarts
 A new receiver doesn't know what the last one delivered, so it bars every cycle up to its first
-`now + max_lead`. **That sum mustn't be less than the old receiver's highest,** or a message could be
-delivered twice or out of order, and the package can't check this for you. So keep the count going
-across a restart, and stop using the old receiver. If you lower `max_lead` by n, give `Receiver.new`
-a `now` that's n cycles ahead, and it will be restrictive until then. The plan, `max_age` and
-`max_silence` can change freely.
+`now + max_lead`. **That sum mustn't be less than the old receiver's highest,** or a message could
+be delivered twice or out of order, and the package can't check this for you. So keep the count
+going across a restart, and stop using the old receiver. If you lower `max_lead` by n, give
+`Receiver.new` a `now` that's n cycles ahead, and it will reject everything until then. The plan,
+`max_age` and `max_silence` can change freely.
 
 ## The wire
 A frame is `payload, CRC-32, CRC-32C`. Both are the standard CRCs of `payload, cycle, sender,
@@ -113,10 +113,10 @@ one takes about 10 ns more. A plan of a million routes is checked in 0.1 s.
   suppose that `now` hasn't gone back.
 - An undamaged message from another cabinet to the same station is never accepted, or blamed on
   a third cabinet that sends there, even if its sender is missing from the plan.
-- The reason for every rejection is true, whatever the frame. In particular, `:repeated` is only
-  given for a cycle that this receiver delivered, `:out_of_order` for one that it didn't, and
-  `:damaged` when the checks fit no route of the plan. After any history of calls, an undamaged
-  message gets the first reason in the table that applies.
+- The reason for every rejection is true of the route and cycle that the frame's checks fit. In
+  particular, `:repeated` is only given for a cycle that this receiver delivered, `:out_of_order`
+  for one that it didn't, and `:damaged` when the checks fit no route of the plan. After any history
+  of calls, an undamaged message of a listed route gets the first reason in the table that applies.
 - A plan is refused exactly when some frame could fit two of its entries, at any cycles, and
   the refusal names two such entries. A sender or a receiver is made exactly for a listed route.
 - A rejection changes nothing in the receiver but its record of `now`, so it never postpones the
@@ -126,6 +126,10 @@ one takes about 10 ns more. A plan of a million routes is checked in 0.1 s.
   than one that was passed before.
 - A sender refuses exactly the cycles that aren't later than its last.
 - `receive` and `state` never panic, and they and `trailer` never allocate.
+
+The proofs stop at whether a frame's checks fit. They show that a sealed frame's do, but not that a
+damaged one's don't, which a CRC can only make likely. They're about one receiver for a route at a
+time, and nothing stops you from making two.
 
 ## What's only tested
 - That the checks are the standard CRC-32 and CRC-32C, against a version that goes a bit at a time.
