@@ -176,6 +176,24 @@ test "turning the count back doesn't revive a silent link" {
   expect receiver.receive(frame(101), 101) fails :clock_went_back
 }
 
+test "a count that goes back and catches up doesn't revive the last command" {
+  var receiver = started_at(0)
+  expect receiver.receive(frame(1000), 1000) succeeds
+
+  is_polled = each(true, false)
+  for now in u32(0)..1000 {
+    if is_polled {
+      expect receiver.state(now) is :restrictive
+    } else {
+      expect receiver.receive(frame(1001 + now), now) fails :clock_went_back
+    }
+  }
+
+  expect receiver.state(1000) is :restrictive
+  expect receiver.receive(frame(1001), 1001) succeeds
+  expect receiver.state(1001) is :live
+}
+
 test "a count that wraps around leaves the link restrictive" {
   last: u32 = 0xffff_ffff
   var receiver = started_at(0, Timing { ..usual, max_silence: last })
