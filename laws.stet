@@ -70,7 +70,7 @@ fn handle(edit receiver: Receiver, event: Event) -> u32? {
   }
 }
 
-spec fn Event.now(self) -> u32 {
+fn Event.now(self) -> u32 {
   match self {
     :arrival(_, now) | :poll(now) => now
   }
@@ -235,4 +235,38 @@ pub fn silence_lasts(edit receiver: Receiver, events: [Event], later: u32) -> St
   }
 
   receiver.state(later)
+}
+
+// Once a caller has been told that the link is restrictive, for whatever reason, only a delivery
+// makes it live.
+pub fn restrictive_lasts(edit receiver: Receiver, now: u32, events: [Event], later: u32) -> State? {
+  claim result is not some(:live)
+
+  if receiver.state(now) is :live { return none }
+  silence_lasts(edit receiver, events, later)
+}
+
+// Whenever `now` changes, in either direction, at least a cycle has passed. A command never stays
+// in force through more than max_silence of those changes.
+pub fn no_count_prolongs_a_command(
+  edit receiver: Receiver,
+  frame: [u8],
+  now: u32,
+  events: [Event],
+) -> Bool {
+  claim result
+
+  max_silence = receiver.timing.max_silence
+  _ = receiver.receive(frame, now) catch _ { return true }
+  var latest = now, changes = 0
+  for event in events {
+    invariant receiver.is_silent()
+      or (receiver.clock == latest and changes + receiver.deadline - latest <= max_silence + 1)
+
+    if handle(edit receiver, event) is not none { return true }
+    if event.now() != latest { changes += 1 }
+    latest = event.now()
+  }
+
+  changes <= max_silence or receiver.state(latest) is :restrictive
 }
