@@ -14,6 +14,9 @@
   be accepted again as the other's. So a plan is refused if two routes clash at any two cycles.
 - **Does the restrictive state need an operator to clear it?** The spec doesn't say. Here the next
   fresh message ends it.
+- **Should one step back in the count drop the link?** The spec doesn't say. Here it's restrictive
+  until the next fresh message, since a caller's slip looks just like a count that was reset. The
+  alternative is to forgive small steps, each of which could keep a command in force for longer.
 - **Who keeps the cycle count?** The spec doesn't say. Here both ends are given it by their caller,
   and the receive window allows for the difference between their counts.
 
@@ -24,7 +27,8 @@
    window is never acted on, short of a chance match of both checks.
 3. A plan is refused if two senders' check values could be confused.
 4. A rejected message never postpones the silence deadline.
-5. After silence the link is restrictive, and stays so until a fresh message is accepted.
+5. After silence, or a count that went back, the link is restrictive, and stays so until a fresh
+   message is accepted.
 6. A fresh, intact message from the right cabinet is always delivered, exactly as it was sent.
 7. The reason that's given for rejecting an undamaged message is the true one.
 

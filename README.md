@@ -61,7 +61,7 @@ up to 65,535. A rejection is the first of these that applies.
 
 | Rejection | Meaning |
 |-|-|
-| `:clock_went_back` | `now` is less than one that you passed before. |
+| `:clock_went_back` | `now` is less than one that you passed before. Here or in `state`, that makes the link restrictive until the next delivery. |
 | `:too_short` | The frame has fewer than eight bytes. |
 | `:damaged` | The checks fit no route of the plan. |
 | `:wrong_receiver(route)` | It was sealed for another station. |
@@ -119,11 +119,12 @@ one takes about 10 ns more. A plan of a million routes is checked in 0.1 s.
   of calls, an undamaged message of a listed route gets the first reason in the table that applies.
 - A plan is refused exactly when some frame could fit two of its entries, at any cycles, and
   the refusal names two such entries. A sender or a receiver is made exactly for a listed route.
-- A rejection changes nothing in the receiver but its record of `now`, so it never postpones the
-  deadline.
-- The link is restrictive at first, and once more than `max_silence` cycles have passed since a
-  delivery. Only another delivery ends that. Before the deadline it's live, unless `now` is less
-  than one that was passed before.
+- A rejection never postpones the deadline. Unless `now` went back, it changes nothing in the
+  receiver but its record of `now`.
+- The link is restrictive at first, once `now` is more than `max_silence` cycles past a delivery,
+  and once `now` has gone back. In each case only a delivery ends that. Otherwise it's live.
+- However `now` jumps about, a delivery is never in force after `now` has changed more than
+  `max_silence` times. If `now` stops changing, the receiver can't tell that time is passing.
 - A sender refuses exactly the cycles that aren't later than its last.
 - `receive` and `state` never panic, and they and `trailer` never allocate.
 

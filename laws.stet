@@ -196,6 +196,13 @@ pub fn replay_is_rejected(
   false
 }
 
+// Whether an event's count is below `start`, or below an earlier event's.
+spec fn goes_back(start: u32, events: [Event]) -> Bool {
+  any at in 0..events.size {
+    events[at].now() < start or any earlier in events[..at] { events[at].now() < earlier.now() }
+  }
+}
+
 // Whatever is rejected after a delivery, the link is restrictive once max_silence cycles have
 // passed, and not before unless the count goes back.
 pub fn rejections_do_not_keep_it_live(
@@ -210,12 +217,14 @@ pub fn rejections_do_not_keep_it_live(
     later > now + old receiver.timing.max_silence
       or later < now
       or any event in events { later < event.now() }
+      or goes_back(now, events)
   }
 
   _ = receiver.receive(frame, now) catch _ { return none }
   spec deadline = receiver.deadline
   for at, event in events {
-    invariant receiver.deadline == deadline
+    invariant receiver.deadline <= deadline
+    invariant receiver.deadline == deadline or goes_back(now, events)
     invariant receiver.clock == now
       or any earlier in events[..at] { receiver.clock == earlier.now() }
 

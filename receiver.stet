@@ -72,6 +72,7 @@ pub unique type Receiver {
   pub readonly deadline: Int,
 } where delivered.size.is_power_of_two()
   claim @residue == residue_of(@route) and @plan.has(@route)
+  claim @deadline >= 0
   claim @start_cycle <= @newest_cycle <= @clock + @timing.max_lead
   claim every cycle in @history { @start_cycle < cycle <= @newest_cycle }
   claim @newest_cycle == if @history.last() is some(last) { Int(last) } else { @start_cycle }
@@ -147,16 +148,20 @@ pub fn Receiver.receive(edit self, frame: [u8], now: u32) -> Delivery fails Reje
   claim if now < old @clock { fails :clock_went_back }
   claim if fails rejection { (old self).is_true_of(rejection, frame, now) }
 
-  // A rejection only moves the clock, so it can't postpone the deadline.
-  claim if fails { identical(self, Receiver { ..old self, clock: @clock }) }
+  // A rejection never postpones the deadline, and only cuts it short if the count went back.
+  claim if fails {
+    identical(self, Receiver { ..old self, clock: @clock, deadline: @deadline })
+      and @deadline <= old @deadline
+      and @deadline == if now < old @clock { 0 } else { old @deadline }
+  }
+
   claim @clock == max(old @clock, now) and @start_cycle == old @start_cycle
   claim identical(@plan, old @plan) and @route == old @route and @timing == old @timing
   claim never allocates
   claim never panics
 
+  @observe(now)
   if now < @clock { fail :clock_went_back }
-  @clock = now
-
   if frame.size < checks_size { fail :too_short }
   payload = frame[..frame.size - checks_size]
   residue = Residue.of_frame(payload, frame.load_le64(payload.size))
@@ -174,13 +179,19 @@ pub fn Receiver.receive(edit self, frame: [u8], now: u32) -> Delivery fails Reje
 // wraps around can't bring a silent link back to life.
 pub fn Receiver.state(edit self, now: u32) -> State {
   claim (result is :live) == (old @clock <= now < @deadline)
-  claim identical(self, Receiver { ..old self, clock: max(old @clock, now) })
+  claim @deadline == if now < old @clock { 0 } else { old @deadline }
+  claim identical(self, Receiver { ..old self, clock: max(old @clock, now), deadline: @deadline })
   claim never allocates
   claim never panics
 
-  if now < @clock { return :restrictive }
-  @clock = now
+  @observe(now)
   if now < @deadline { :live } else { :restrictive }
+}
+
+// Records the caller's count. Once that has gone back, it no longer says how old the last delivery
+// is, even after it catches up, so the link stays restrictive until the next one.
+fn Receiver.observe(edit self, now: u32) {
+  if now < @clock { @deadline = 0 } else { @clock = now }
 }
 
 fn Receiver.explain_mismatch(self, residue: Residue) -> Rejection {

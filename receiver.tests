@@ -156,15 +156,20 @@ test "the link is restrictive at first, and after silence, until a fresh message
 test "no kind of rejected message postpones the deadline" {
   var receiver = started_at(97)
   expect receiver.receive(frame(100), 100) succeeds
+  goes_back_from = each(100..=110)
   for now in u32(100)..110 {
     mistimed: List<List<u8>> = [frame(100), frame(99), frame(98), frame(now + 2)]
     for bad in mistimed + [frame(now, east), frame(now, west_to_yard), frame(now) + [0], []] {
       expect receiver.receive(bad, now) fails
     }
 
-    expect receiver.receive(frame(now), now - 1) fails :clock_went_back
-    expect receiver.deadline == 106
-    expect receiver.state(now) == if now < 106 { :live } else { :restrictive }
+    if now >= goes_back_from {
+      expect receiver.receive(frame(now), now - 1) fails :clock_went_back
+    }
+
+    deadline = if now < goes_back_from { 106 } else { 0 }
+    expect receiver.deadline == deadline
+    expect receiver.state(now) == if now < deadline { :live } else { :restrictive }
   }
 }
 
