@@ -153,6 +153,11 @@ test "the link is restrictive at first, and after silence, until a fresh message
   expect receiver.state(200) is :live
 }
 
+// Starting ahead is how README.md has a caller lower max_lead.
+test "a receiver that's started ahead of the count has no deadline still to come" {
+  expect started_at(100 + 4).deadline <= 100
+}
+
 test "no kind of rejected message postpones the deadline" {
   var receiver = started_at(97)
   expect receiver.receive(frame(100), 100) succeeds
