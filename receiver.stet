@@ -72,10 +72,12 @@ pub unique type Receiver {
   pub readonly deadline: Int,
 } where delivered.size.is_power_of_two()
   claim @residue == residue_of(@route) and @plan.has(@route)
-  claim @deadline >= 0
   claim @start_cycle <= @newest_cycle <= @clock + @timing.max_lead
   claim every cycle in @history { @start_cycle < cycle <= @newest_cycle }
   claim @newest_cycle == if @history.last() is some(last) { Int(last) } else { @start_cycle }
+
+  // Only a delivery can put the deadline ahead of a caller's count.
+  claim if @history.is_empty() { @deadline == 0 } else { @deadline >= 0 }
 
   // The ring holds nothing but deliveries, and only forgets those that have left the window.
   claim @delivered.size > @timing.max_age + @timing.max_lead
@@ -178,7 +180,7 @@ pub fn Receiver.receive(edit self, frame: [u8], now: u32) -> Delivery fails Reje
 // Returns the link's state in cycle `now`. It records `now`, so that a count that goes backward or
 // wraps around can't bring a silent link back to life.
 pub fn Receiver.state(edit self, now: u32) -> State {
-  claim (result is :live) == (old @clock <= now < @deadline)
+  claim (result is :live) == (now < @deadline)
   claim @deadline == if now < old @clock { 0 } else { old @deadline }
   claim identical(self, Receiver { ..old self, clock: max(old @clock, now), deadline: @deadline })
   claim never allocates
