@@ -54,7 +54,7 @@ Stations and cycles are `u32`s. The package reads no clock, so you pass it the c
 | `Receiver.new(plan, route, timing, now)` | Makes the receiving end. It listens to one route, and starts out restrictive. |
 | `receiver.receive(frame, now)` | Returns the payload and its cycle, or fails with a `Rejection`. |
 | `receiver.state(now)` | Returns `:live` for `max_silence` cycles after the one in which a message was accepted, and then `:restrictive`. |
-| `receiver.deadline` | The first cycle in which it will be restrictive. |
+| `receiver.deadline` | The first cycle in which it will be restrictive. It's 0 before the first delivery, and after `now` goes back. |
 
 The receive window runs from `now - max_age` to `now + max_lead`, and each of those limits can be
 up to 65,535. A rejection is the first of these that applies.

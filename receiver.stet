@@ -68,7 +68,8 @@ pub unique type Receiver {
   delivered: List<u32?>,
   // Every cycle that this receiver has delivered, in order.
   history: ProofOnly<List<u32>>,
-  // The first cycle in which the link is restrictive, unless another message is accepted.
+  // The first cycle in which the link is restrictive, unless another message is accepted. It's 0
+  // before the first delivery, and after the count goes back.
   pub readonly deadline: Int,
 } where delivered.size.is_power_of_two()
   claim @residue == residue_of(@route) and @plan.has(@route)
@@ -121,7 +122,7 @@ pub fn Receiver.new(plan: Plan, route: Route, timing: Timing, now: u32) -> Recei
     newest_cycle: start_cycle,
     delivered: List.filled(slots, none),
     history: proof_only([]),
-    deadline: now,
+    deadline: 0,
   }
 }
 
