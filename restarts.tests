@@ -1,0 +1,37 @@
+// Rule 1 across restarts, for a caller that does just what README.md says.
+import ./plain { plain_frame }
+import ./unsent { Plan, Receiver, Route, Timing }
+
+const west = Route { sender: 11, receiver: 1 }
+
+fn receiver_at(now: u32, max_lead: u16) -> Receiver {
+  Receiver.new(Plan.new([west]), west, Timing { max_age: 9, max_lead, max_silence: 5 }, now)
+}
+
+type Station { now: u32, max_lead: u16, receiver: Receiver }
+
+fn Station.new(now: u32, max_lead: u16) -> Station {
+  Station { now, max_lead, receiver: receiver_at(0, max_lead) }
+}
+
+fn Station.restart(edit self, max_lead: u16) {
+  ahead = @max_lead - min(max_lead, @max_lead)
+  @max_lead = max_lead
+  @receiver = receiver_at(@now + ahead, max_lead)
+}
+
+fn Station.accepts(edit self, cycle: u32) -> Bool {
+  frame = plain_frame("proceed", cycle, west.sender, west.receiver)
+  _ = @receiver.receive(frame, @now) catch _ { return false }
+  true
+}
+
+test "a crash soon after max_lead is lowered doesn't let a message in again" {
+  var station = Station.new(now: 100, max_lead: 5)
+  expect station.accepts(105)
+  station.restart(max_lead: 1)
+  station.now = 101
+  station.restart(max_lead: 1)
+  station.now = 105
+  expect not station.accepts(105)
+}
