@@ -35,3 +35,31 @@ test "a crash soon after max_lead is lowered doesn't let a message in again" {
   station.now = 105
   expect not station.accepts(105)
 }
+
+type Lead = u16 where it <= 9
+type Step = tick | crash | change_lead(Lead)
+
+test "no mix of crashes and changes of max_lead lets a message in again" (
+  first_lead: Lead,
+  steps: List<Step>,
+) {
+  var station = Station.new(now: 100, max_lead: first_lead), newest = u32(0)
+  for step in steps {
+    match step {
+      :tick => station.now += 1
+      :crash => station.restart(station.max_lead)
+      :change_lead(max_lead) => station.restart(max_lead)
+    }
+
+    for cycle in station.now - 9..=station.now + 9 {
+      if station.accepts(cycle) {
+        expect cycle > newest
+        newest = cycle
+      }
+    }
+  }
+
+  // The link is back once the old lead and the new one have both passed.
+  station.now += 9 + 9 + 1
+  expect station.accepts(station.now)
+}
