@@ -75,9 +75,15 @@ up to 65,535. A rejection is the first of these that applies.
 A new receiver doesn't know what the last one delivered, so it bars every cycle up to its first
 `now + max_lead`. **That sum mustn't be less than the old receiver's highest,** or a message could
 be delivered twice or out of order, and the package can't check this for you. So keep the count
-going across a restart, and stop using the old receiver. If you lower `max_lead` by n, give
-`Receiver.new` a `now` that's n cycles ahead, and it will reject everything until then. The plan,
-`max_age` and `max_silence` can change freely.
+going across a restart, at the sender too, and stop using the old receiver. The plan, `max_age` and
+`max_silence` can change freely.
+
+For anything else, save a cycle called the floor, and give `Receiver.new` `max(now, floor)` at
+**every** start from then on. The receiver rejects everything until the count gets there.
+- Before you lower `max_lead`, stop the old receiver, and raise the floor to at least `now` plus the
+  old `max_lead`.
+- If a restart could set the count back, raise the floor to each delivery's cycle before you act on
+  it.
 
 ## The wire
 A frame is `payload, CRC-32, CRC-32C`. Both are the standard CRCs of `payload, cycle, sender,
@@ -141,6 +147,7 @@ time, and nothing stops you from making two.
     0xff and on generated payloads.
   - Longer bursts, a stuck line, frames that are split or run together and scattered flips are
     tried on generated payloads.
+- That the two ways to keep a floor, under Restarts, keep deliveries in order.
 - The text of each rejection and refusal.
 - That the compiler stops an importer from copying a sender or a receiver, or changing their fields.
   The proofs rely on that.

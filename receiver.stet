@@ -94,8 +94,8 @@ pub unique type Receiver {
 
 // Makes a receiver that starts out restrictive, and accepts cycles after `now + timing.max_lead`.
 // One that ran before a restart could have accepted any of the others. That sum mustn't be less
-// than the earlier receiver's was at its end, so if you lower `max_lead`, add the difference to
-// `now`.
+// than any earlier receiver's was at its end. README.md says how to keep to that if you lower
+// `max_lead`.
 pub fn Receiver.new(plan: Plan, route: Route, timing: Timing, now: u32) -> Receiver
     fails NotInPlan {
   claim succeeds == plan.has(route)

@@ -105,7 +105,7 @@ test "a restart doesn't let in a message that was overtaken" {
   expect after.receive(frame(99), 100) fails :before_start(99)
 }
 
-// README.md tells the caller to do this.
+// restarts.tests covers a second restart before the count gets there.
 test "max_lead is lowered safely by starting that many cycles later" {
   var before = started_at(0, Timing { ..usual, max_lead: 5 })
   expect before.receive(frame(105), 100) succeeds

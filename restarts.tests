@@ -8,16 +8,17 @@ fn receiver_at(now: u32, max_lead: u16) -> Receiver {
   Receiver.new(Plan.new([west]), west, Timing { max_age: 9, max_lead, max_silence: 5 }, now)
 }
 
-type Station { now: u32, max_lead: u16, receiver: Receiver }
+// Only the receiver is lost in a restart.
+type Station { now: u32, max_lead: u16, floor: u32 = 0, receiver: Receiver }
 
 fn Station.new(now: u32, max_lead: u16) -> Station {
   Station { now, max_lead, receiver: receiver_at(0, max_lead) }
 }
 
 fn Station.restart(edit self, max_lead: u16) {
-  ahead = @max_lead - min(max_lead, @max_lead)
+  if max_lead < @max_lead { @floor = max(@floor, @now + @max_lead) }
   @max_lead = max_lead
-  @receiver = receiver_at(@now + ahead, max_lead)
+  @receiver = receiver_at(max(@now, @floor), max_lead)
 }
 
 fn Station.accepts(edit self, cycle: u32) -> Bool {
@@ -61,5 +62,26 @@ test "no mix of crashes and changes of max_lead lets a message in again" (
 
   // The link is back once the old lead and the new one have both passed.
   station.now += 9 + 9 + 1
+  expect station.accepts(station.now)
+}
+
+test "saving each delivery as the floor covers a count that's set back too" (
+  starts: List<(u8, Lead)>,
+) {
+  var station = Station.new(now: 0, max_lead: 0)
+  for (now, max_lead) in starts {
+    station.now = now
+    station.receiver = receiver_at(max(station.now, station.floor), max_lead)
+    for _ in 0..20 {
+      station.now += 1
+      cycle = station.now + max_lead
+      if station.accepts(cycle) {
+        expect cycle > station.floor
+        station.floor = cycle
+      }
+    }
+  }
+
+  station.now = max(station.now, station.floor) + 9 + 1
   expect station.accepts(station.now)
 }
