@@ -146,7 +146,7 @@ time, and nothing stops you from making two.
   - Bytes are lost and gained at every place in a frame, on long runs and short bitmaps of 0x00 and
     0xff and on generated payloads.
   - Longer bursts, a stuck line, frames that are split or run together and scattered flips are
-    tried on generated payloads.
+    tried on generated payloads, and single flips on one of 16 MB.
 - That the two ways to keep a floor, under Restarts, keep deliveries in order.
 - The text of each rejection and refusal.
 - That the compiler stops an importer from copying a sender or a receiver, or changing their fields.

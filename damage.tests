@@ -124,3 +124,15 @@ test "a payload with another message's checks is caught" (first: Payload, next: 
   var link = Link.carrying(first)
   link.expect_caught(concat([next, link.intact[first.size..]]))
 }
+
+test "a flipped bit is caught at the start, the middle and the end of a payload of over 16 MB" {
+  size = (1 << 24) + 3
+  var link = Link.carrying(List.filled(size, u8(0x5a)))
+  for at in [0, size / 2, size - 1] {
+    var flipped = copy link.intact
+    flipped[at] ^= 1
+    link.expect_caught(flipped)
+  }
+
+  expect link.receiver.receive(link.intact, now).payload.size == size
+}
