@@ -8,17 +8,27 @@
 - **Who keeps rule 1 across a restart?** The spec doesn't mention restarts, and the package saves
   nothing. A new receiver bars the cycles up to its `now + max_lead`, which is enough unless the
   caller has set the count back or lowered `max_lead`. It can't see either, so those are left to the
-  caller, and README.md says how to lower `max_lead` safely. Ruling them out would take storage.
+  caller, who saves a floor as README.md says. One who doesn't can have a message delivered twice.
+  The alternative is for `Receiver.new` to demand a saved cycle, so every station needs storage.
 - **Should a clash outside the receive window also be refused?** The spec only asks about clashes
   within it. But if two senders clash at far-apart cycles, a message that one sent long ago could
   be accepted again as the other's. So a plan is refused if two routes clash at any two cycles.
+  With random station numbers, that refuses about 1% of plans of 10,000 routes, and most of 100,000.
+  Stations that are numbered below 65,536 never clash.
+- **Should the window be limited more tightly?** Each cycle in it is another chance for damage to
+  pass. With a `max_lead` of 20,000, a burst of 37 bits can be delivered as a later cycle, and true
+  messages are then rejected until the count passes that one. Any width is allowed here.
+- **Should silence count from a message's arrival, or from its sealing?** Here it's from arrival,
+  so a command can be in force until `max_age + max_silence` cycles after its own. Counting from
+  sealing would make that `max_silence`, but a slow link would drop sooner.
 - **Does the restrictive state need an operator to clear it?** The spec doesn't say. Here the next
   fresh message ends it.
 - **Should one step back in the count drop the link?** The spec doesn't say. Here it's restrictive
   until the next fresh message, since a caller's slip looks just like a count that was reset. The
   alternative is to forgive small steps, each of which could keep a command in force for longer.
 - **Who keeps the cycle count?** The spec doesn't say. Here both ends are given it by their caller,
-  and the receive window allows for the difference between their counts.
+  and the receive window allows for the difference between their counts. If a receiver's count
+  stops, a live link stays live, so the caller needs a watchdog on it.
 
 ## Rules that must always hold
 1. An undamaged message is never accepted twice, or after a later one, in cycles 0 to 2^32 - 1.
@@ -33,8 +43,7 @@
 7. The reason that's given for rejecting an undamaged message is the true one.
 
 ## Other rules
-- The silence deadline counts from the cycle in which a message arrived, and not the one in which
-  it was sealed. So a command can be in force until `max_age + max_silence` cycles after its own.
+- Cycle 0 can be sealed but is never delivered, since even a receiver that starts at 0 bars it.
 - The count doesn't wrap around. After cycle 2^32 - 1, start again at 0 with new station numbers,
   or old messages would be fresh again.
 - While `now` is below the highest that a receiver has been given, it's restrictive and rejects
@@ -43,5 +52,6 @@
 - A route that isn't in the plan isn't checked against it. If it's to another station, it has a
   chance of one in 2^32 of clashing with each route that is.
 - A new sender doesn't know which cycles the last one sealed. If it seals one again, at most one of
-  the two messages is delivered, even if their payloads differ.
-- A payload may be empty, and a station may have a route to itself.
+  the two messages is delivered, even if their payloads differ. The other is called a repeat.
+- A payload may be empty, and a station may have a route to itself. Avoid route 0 to 0, whose empty
+  message in the last cycle is eight bytes of 0xff, just like a line that's stuck high.

@@ -100,7 +100,7 @@ adds no steps. checks.stet explains how.
 
 CRCs catch accidents, and not forgery. Random bytes are accepted with a chance of one in 2^64 for
 each cycle in the window, and are given a reason other than `:damaged` with a chance of one in 2^32
-for each route in the plan.
+for each route in the plan. So keep the window as narrow as the link allows.
 
 ## Speed
 bench/main.stet times sealing a message and receiving it. On one core of a Xeon server, the two
@@ -147,6 +147,7 @@ time, and nothing stops you from making two.
     0xff and on generated payloads.
   - Longer bursts, a stuck line, frames that are split or run together and scattered flips are
     tried on generated payloads, and single flips on one of 16 MB.
+- That routes never clash if all their stations are numbered below 65,536.
 - That the two ways to keep a floor, under Restarts, keep deliveries in order.
 - The text of each rejection and refusal.
 - That the compiler stops an importer from copying a sender or a receiver, or changing their fields.

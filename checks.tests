@@ -100,6 +100,12 @@ test "any damage within 26 bits in a row changes the signature" {
   for start in 0..=changes.size - 26 { expect never_cancel(changes[start..start + 26]) }
 }
 
+// Two senders below 65,536 only differ in the signature's low half, so they can't make up for this.
+test "receivers below 65,536 all differ in the signature's high half" {
+  halves = List.filled_by(65_536, n => Residue.of_route(0, u32(n)).signature() >> 16)
+  expect Set.of(halves).size == 65_536
+}
+
 // So however many zeros a clear register hides, the size gives them away.
 test "no two sizes change the signature alike" {
   expect never_cancel(List.filled_by(32, bit => u32(remainder_of_size(1 << bit) >> 32)))
