@@ -8,6 +8,26 @@ fn receiver_at(now: u32, max_lead: u16) -> Receiver {
   Receiver.new(Plan.new([west]), west, Timing { max_age: 9, max_lead, max_silence: 5 }, now)
 }
 
+fn frame(cycle: u32, route: Route = west) -> List<u8> {
+  plain_frame("go", cycle, route.sender, route.receiver)
+}
+
+test "a restart with a lower max_lead doesn't let a message in again" {
+  var before = receiver_at(90, max_lead: 5)
+  expect before.receive(frame(105), 100) succeeds
+  var after = receiver_at(101, max_lead: 1)
+  expect after.receive(frame(105), 105) fails :before_start(105)
+  expect after.state(105) is :restrictive
+}
+
+test "a reboot with the count at 0 doesn't let a message in again" {
+  var before = receiver_at(0, max_lead: 1)
+  expect before.receive(frame(1000), 1000) succeeds
+  var after = receiver_at(0, max_lead: 1)
+  expect after.receive(frame(1000), 1000) fails :before_start(1000)
+  expect after.state(1000) is :restrictive
+}
+
 // Only the receiver is lost in a restart.
 type Station { now: u32, max_lead: u16, floor: u32 = 0, receiver: Receiver }
 
