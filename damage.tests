@@ -11,8 +11,9 @@ type Link { receiver: Receiver, intact: List<u8> }
 fn Link.carrying(payload: [u8]) -> Link {
   plan = Plan.new([west, east])
   var sender = Sender.new(plan, west)
+  timing = Timing { max_age: 3, max_lead: 1, max_silence: 5 }
   Link {
-    receiver: Receiver.new(plan, west, Timing { max_age: 3, max_lead: 1, max_silence: 5 }, 0),
+    receiver: Receiver.new(plan, west, timing, 0, :nothing),
     intact: sender.seal(payload, now),
   }
 }

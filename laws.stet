@@ -93,7 +93,7 @@ pub fn first_true_reason_is_given(
   proved require every event in events { event.now() <= now }
   claim succeeds and result
 
-  var receiver = Receiver.new(plan, route, timing, started), delivered = List<u32>()
+  var receiver = Receiver.new(plan, route, timing, started, :nothing), delivered = List<u32>()
   for event in events {
     invariant receiver.history == delivered and receiver.clock <= now
     invariant receiver.route == route and receiver.timing == timing
@@ -153,7 +153,10 @@ pub fn restarts_keep_the_order(route: Route, runs: [Run]) -> List<u32> {
 
     new_end = Int(run.started) + run.timing.max_lead
     if new_end < window_end and cycles.any(cycle => cycle > new_end) { break }
-    var receiver = Receiver.new(run.plan, route, run.timing, run.started) catch _ { continue }
+    var receiver = Receiver.new(run.plan, route, run.timing, run.started, :nothing) catch _ {
+      continue
+    }
+
     for event in run.events {
       invariant every cycle in cycles { cycle <= receiver.newest_cycle }
 
@@ -183,7 +186,7 @@ pub fn replay_is_rejected(
   spec residue = receiver.residue
   window_end = Int(now) + receiver.timing.max_lead
   if restart is some((at, timing)) and Int(at) + timing.max_lead >= window_end {
-    receiver = Receiver.new(plan, receiver.route, timing, at) catch _ { return true }
+    receiver = Receiver.new(plan, receiver.route, timing, at, :nothing) catch _ { return true }
   }
 
   for event in events {

@@ -15,6 +15,10 @@ pub data Timing {
   max_silence: u32,
 }
 
+// What a station has stored for a route. The cycle is any that's at or above every delivery that it
+// has acted on. This isn't an optional, so that a read that failed can't pass for `:nothing`.
+pub type Saved = nothing | cycle(u32)
+
 // The number in a case is the cycle in which the message was sealed.
 pub type Rejection =
   | clock_went_back
@@ -96,7 +100,7 @@ pub unique type Receiver {
 // One that ran before a restart could have accepted any of the others. That sum mustn't be less
 // than any earlier receiver's was at its end. README.md says how to keep to that if you lower
 // `max_lead`.
-pub fn Receiver.new(plan: Plan, route: Route, timing: Timing, now: u32) -> Receiver
+pub fn Receiver.new(plan: Plan, route: Route, timing: Timing, now: u32, saved: Saved) -> Receiver
     fails NotInPlan {
   claim succeeds == plan.has(route)
   claim if succeeds {

@@ -7,7 +7,7 @@ const back_to_west = Route { sender: 1, receiver: 11 }
 const usual = Timing { max_age: 3, max_lead: 1, max_silence: 5 }
 
 fn started_at(now: u32, timing: Timing = usual) -> Receiver {
-  Receiver.new(Plan.new([west, east, west_to_yard, back_to_west]), west, timing, now)
+  Receiver.new(Plan.new([west, east, west_to_yard, back_to_west]), west, timing, now, :nothing)
 }
 
 fn frame(cycle: u32, route: Route = west) -> List<u8> {
@@ -140,7 +140,7 @@ test "the narrowest and the widest windows" {
 }
 
 test "a route that the plan hasn't checked can't receive" {
-  expect Receiver.new(Plan.new([west]), east, usual, 0) fails NotInPlan { .. }
+  expect Receiver.new(Plan.new([west]), east, usual, 0, :nothing) fails NotInPlan { .. }
 }
 
 test "the link is restrictive at first, and after silence, until a fresh message comes" {

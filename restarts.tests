@@ -1,11 +1,11 @@
 // Rule 1 across restarts, for a caller that does just what README.md says.
 import ./plain { plain_frame }
-import ./unsent { Plan, Receiver, Route, Timing }
+import ./unsent { Plan, Receiver, Route, Saved, Timing }
 
 const west = Route { sender: 11, receiver: 1 }
 
-fn receiver_at(now: u32, max_lead: u16) -> Receiver {
-  Receiver.new(Plan.new([west]), west, Timing { max_age: 9, max_lead, max_silence: 5 }, now)
+fn receiver_at(now: u32, max_lead: u16, saved: Saved = :nothing) -> Receiver {
+  Receiver.new(Plan.new([west]), west, Timing { max_age: 9, max_lead, max_silence: 5 }, now, saved)
 }
 
 fn frame(cycle: u32, route: Route = west) -> List<u8> {
@@ -15,7 +15,7 @@ fn frame(cycle: u32, route: Route = west) -> List<u8> {
 test "a restart with a lower max_lead doesn't let a message in again" {
   var before = receiver_at(90, max_lead: 5)
   expect before.receive(frame(105), 100) succeeds
-  var after = receiver_at(101, max_lead: 1)
+  var after = receiver_at(101, max_lead: 1, saved: :cycle(105))
   expect after.receive(frame(105), 105) fails :before_start(105)
   expect after.state(105) is :restrictive
 }
@@ -23,7 +23,7 @@ test "a restart with a lower max_lead doesn't let a message in again" {
 test "a reboot with the count at 0 doesn't let a message in again" {
   var before = receiver_at(0, max_lead: 1)
   expect before.receive(frame(1000), 1000) succeeds
-  var after = receiver_at(0, max_lead: 1)
+  var after = receiver_at(0, max_lead: 1, saved: :cycle(1000))
   expect after.receive(frame(1000), 1000) fails :before_start(1000)
   expect after.state(1000) is :restrictive
 }

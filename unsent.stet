@@ -20,6 +20,7 @@ pub type CycleUsed = sender.CycleUsed
 
 pub type Receiver = receiver.Receiver
 pub type Timing = receiver.Timing
+pub type Saved = receiver.Saved
 pub type Delivery = receiver.Delivery
 pub type Rejection = receiver.Rejection
 pub type State = receiver.State

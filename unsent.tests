@@ -45,7 +45,7 @@ fn run_link(seed: u32, timing: Timing, first_cycle: u32, cycles: Size) -> Set<Te
   plan = Plan.new(routes)
   var rng = random.new(seed), wire = List<Sent>(), outcomes = Set<Text>()
   var senders = routes.map(route => Sender.new(plan, route))
-  var receiver = Receiver.new(plan, routes[0], timing, first_cycle)
+  var receiver = Receiver.new(plan, routes[0], timing, first_cycle, :nothing)
   var model = Model { timing, started: first_cycle }
 
   // The senders' counts run ahead, so that picking a recent frame gives an early or a late one.
@@ -68,7 +68,7 @@ fn run_link(seed: u32, timing: Timing, first_cycle: u32, cycles: Size) -> Set<Te
       }
 
       next_timing = if rng.chance(0.5) { changed } else { model.timing }
-      receiver = Receiver.new(plan, routes[0], next_timing, now)
+      receiver = Receiver.new(plan, routes[0], next_timing, now, :nothing)
       model = Model { timing: next_timing, started: now, accepted: model.accepted }
     }
 

@@ -31,7 +31,7 @@ fn main() {
 
 // Seals a message on the route in each cycle from 1 to the last, and has it received.
 fn time_link(name: Str, plan: Plan, route: Route, size: Size, last_cycle: u32) {
-  var sender = Sender.new(plan, route), receiver = Receiver.new(plan, own, timing, 0)
+  var sender = Sender.new(plan, route), receiver = Receiver.new(plan, own, timing, 0, :nothing)
   var rng = random.new(1)
   var frame = rng.bytes(size + 8), delivered = 0
 

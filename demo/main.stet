@@ -39,7 +39,7 @@ fn main() {
   var yard_line = Sender.new(plan, west_to_yard)
 
   timing = Timing { max_age: 2, max_lead: 0, max_silence: 3 }
-  var box = Receiver.new(plan, west_to_box, timing, now: 0)
+  var box = Receiver.new(plan, west_to_box, timing, now: 0, saved: :nothing)
   var signal: Text = "stop"
 
   Console.print(row("cycle", "the cable", "on the wire", "signal", "verdict"))

@@ -1,6 +1,7 @@
 #!/bin/sh
 # The proofs are about one sender and one receiver, changed only by their own methods. This checks
-# that the compiler stops an importer from copying either, or from reaching inside.
+# that the compiler stops an importer from copying either, or from reaching inside, and from
+# starting a receiver without saying what was saved.
 set -eu
 
 mkdir -p tmp
@@ -16,7 +17,8 @@ fn main() {
   route = Route { sender: 11, receiver: 1 }
   var plan = Plan.new([route])
   var sender = Sender.new(plan, route)
-  var receiver = Receiver.new(plan, route, Timing { max_age: 2, max_lead: 0, max_silence: 3 }, 0)
+  timing = Timing { max_age: 2, max_lead: 0, max_silence: 3 }
+  var receiver = Receiver.new(plan, route, timing, 0, :nothing)
   $1
   _ = receiver.receive(sender.seal("go", 1), 1)
 }
@@ -30,10 +32,10 @@ fail() {
   exit 1
 }
 
-# Expects the line, which is the program's eighth, to be refused with the given error code.
+# Expects the line, which is the program's ninth, to be refused with the given error code.
 refused() {
   if check_with "$2"; then fail "this was allowed: $2"; fi
-  grep -q "main.stet:8:[0-9]*: error: $1:" "$folder/report" || fail "this didn't give $1: $2"
+  grep -q "main.stet:9:[0-9]*: error: $1:" "$folder/report" || fail "this didn't give $1: $2"
 }
 
 check_with 'Console.print("{receiver.deadline}")' || fail "a correct program was refused"
@@ -49,3 +51,7 @@ refused private-field 'receiver.clock = 0'
 refused private-field 'receiver.newest_cycle = 0'
 refused private-field 'sender.last_cycle = none'
 refused private-field '_ = Plan { ..plan }'
+
+# A caller has to say what was saved, and an optional from a read that failed doesn't say it.
+refused arg-count '_ = Receiver.new(plan, route, timing, 0)'
+refused type-mismatch '_ = Receiver.new(plan, route, timing, 0, [u8(0)].le32(0))'
