@@ -76,6 +76,8 @@ fn Event.now(self) -> u32 {
   }
 }
 
+fn Saved.covers(self, cycle: u32) -> Bool { self is :cycle(saved) and cycle <= saved }
+
 // Whatever has happened since a receiver started, a message on its route is delivered as it was
 // sealed, or else gets the first rejection in README.md's table that applies. What's expected comes
 // only from what a caller has seen, and not from the receiver's own records.
@@ -84,6 +86,7 @@ pub fn first_true_reason_is_given(
   route: Route,
   timing: Timing,
   started: u32,
+  saved: Saved,
   events: [Event],
   payload: [u8],
   cycle: u32,
@@ -93,11 +96,12 @@ pub fn first_true_reason_is_given(
   proved require every event in events { event.now() <= now }
   claim succeeds and result
 
-  var receiver = Receiver.new(plan, route, timing, started, :nothing), delivered = List<u32>()
+  var receiver = Receiver.new(plan, route, timing, started, saved), delivered = List<u32>()
+  spec start_cycle = receiver.start_cycle
   for event in events {
     invariant receiver.history == delivered and receiver.clock <= now
     invariant receiver.route == route and receiver.timing == timing
-    invariant receiver.start_cycle == started + timing.max_lead
+    invariant receiver.start_cycle == start_cycle
 
     if handle(edit receiver, event) is some(earlier) { delivered.push(earlier) }
   }
@@ -106,7 +110,7 @@ pub fn first_true_reason_is_given(
     :stale(cycle)
   } else if cycle > Int(now) + timing.max_lead {
     :early(cycle)
-  } else if cycle <= Int(started) + timing.max_lead {
+  } else if cycle <= Int(started) + timing.max_lead or saved.covers(cycle) {
     :before_start(cycle)
   } else if delivered.has(cycle) {
     :repeated(cycle)
@@ -138,10 +142,39 @@ pub fn deliveries_are_in_order(edit receiver: Receiver, events: [Event]) -> List
 }
 
 // One receiver, from its start until it's replaced.
-pub data Run { plan: Plan, timing: Timing, started: u32, events: List<Event> }
+pub data Run { plan: Plan, timing: Timing, started: u32, saved: Saved, events: List<Event> }
 
-// Deliveries stay in order through any number of restarts, with any change of plan or timing, up to
-// the first one that moves the window's leading end back past a cycle that was delivered.
+// If each start's saved cycle covers all that the station has acted on, it never acts on a cycle
+// twice or out of order, whatever the counts, the timings and the plans are. `dropped` gives the
+// run and the event of each delivery that it didn't act on, as when it crashed before it could
+// save.
+pub fn saving_keeps_the_order(route: Route, runs: [Run], dropped: [(Int, Int)]) -> List<u32> {
+  claim every i in 0..result.size {
+    every j in 0..i { result[j] < result[i] }
+  }
+
+  var acted_on = List<u32>()
+  for run_at, run in runs {
+    if not acted_on.all(cycle => run.saved.covers(cycle)) { break }
+    var receiver = Receiver.new(run.plan, route, run.timing, run.started, run.saved) catch _ {
+      continue
+    }
+
+    for at, event in run.events {
+      invariant every cycle in acted_on { cycle <= receiver.newest_cycle }
+
+      if handle(edit receiver, event) is some(cycle) and not dropped.has((run_at, at)) {
+        acted_on.push(cycle)
+      }
+    }
+  }
+
+  acted_on
+}
+
+// Even with nothing saved, or too low a cycle, deliveries stay in order through any number of
+// restarts, with any change of plan or timing, up to the first one that moves the window's leading
+// end back past a cycle that was delivered.
 pub fn restarts_keep_the_order(route: Route, runs: [Run]) -> List<u32> {
   claim every i in 0..result.size {
     every j in 0..i { result[j] < result[i] }
@@ -153,12 +186,13 @@ pub fn restarts_keep_the_order(route: Route, runs: [Run]) -> List<u32> {
 
     new_end = Int(run.started) + run.timing.max_lead
     if new_end < window_end and cycles.any(cycle => cycle > new_end) { break }
-    var receiver = Receiver.new(run.plan, route, run.timing, run.started, :nothing) catch _ {
+    var receiver = Receiver.new(run.plan, route, run.timing, run.started, run.saved) catch _ {
       continue
     }
 
     for event in run.events {
       invariant every cycle in cycles { cycle <= receiver.newest_cycle }
+      invariant every cycle in cycles { cycle <= receiver.clock + receiver.timing.max_lead }
 
       if handle(edit receiver, event) is some(cycle) { cycles.push(cycle) }
     }
@@ -170,13 +204,13 @@ pub fn restarts_keep_the_order(route: Route, runs: [Run]) -> List<u32> {
 }
 
 // Once a frame is accepted, it's rejected ever after, even if the receiver is restarted in between
-// with other timing, as long as that doesn't move the window's leading end back.
+// with other timing, as long as its cycle was saved or the window's leading end doesn't move back.
 pub fn replay_is_rejected(
   edit receiver: Receiver,
   plan: Plan,
   frame: [u8],
   now: u32,
-  restart: (u32, Timing)?,
+  restart: (u32, Timing, Saved)?,
   events: [Event],
   later: u32,
 ) -> Bool {
@@ -185,8 +219,9 @@ pub fn replay_is_rejected(
   cycle = (receiver.receive(frame, now) catch _ { return true }).cycle
   spec residue = receiver.residue
   window_end = Int(now) + receiver.timing.max_lead
-  if restart is some((at, timing)) and Int(at) + timing.max_lead >= window_end {
-    receiver = Receiver.new(plan, receiver.route, timing, at, :nothing) catch _ { return true }
+  if restart is some((at, timing, saved))
+      and (saved.covers(cycle) or Int(at) + timing.max_lead >= window_end) {
+    receiver = Receiver.new(plan, receiver.route, timing, at, saved) catch _ { return true }
   }
 
   for event in events {

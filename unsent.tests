@@ -12,7 +12,13 @@ const routes = [
 data Sent { route: Route, cycle: u32, payload: List<u8>, frame: List<u8> }
 
 // `accepted` outlives a restart, as the effects of those messages would.
-type Model { timing: Timing, started: Int, accepted: List<u32> = [], heard: Int? = none }
+type Model {
+  timing: Timing,
+  started: Int,
+  saved: Saved = :nothing,
+  accepted: List<u32> = [],
+  heard: Int? = none,
+}
 
 fn Model.rejection(self, sent: Sent, now: Int) -> Rejection? {
   if sent.route.receiver != 1 { return :wrong_receiver(sent.route) }
@@ -20,6 +26,7 @@ fn Model.rejection(self, sent: Sent, now: Int) -> Rejection? {
   if sent.cycle < now - @timing.max_age { return :stale(sent.cycle) }
   if sent.cycle > now + @timing.max_lead { return :early(sent.cycle) }
   if sent.cycle <= @started + @timing.max_lead { return :before_start(sent.cycle) }
+  if @saved is :cycle(saved) and sent.cycle <= saved { return :before_start(sent.cycle) }
   if @accepted.has(sent.cycle) { return :repeated(sent.cycle) }
   if @accepted.any(cycle => cycle > sent.cycle) { return :out_of_order(sent.cycle) }
   none
@@ -41,7 +48,7 @@ fn damage(frame: [u8], edit rng: random.Rng) -> List<u8> {
 fn without_digits(text: Str) -> Text { text.bytes.filter(byte => not byte.is_digit()).utf8_lossy() }
 
 // Returns the kinds of state and of rejection that it saw.
-fn run_link(seed: u32, timing: Timing, first_cycle: u32, cycles: Size) -> Set<Text> {
+fn run_link(seed: u32, timing: Timing, first_cycle: u32, cycles: Size, saves: Bool) -> Set<Text> {
   plan = Plan.new(routes)
   var rng = random.new(seed), wire = List<Sent>(), outcomes = Set<Text>()
   var senders = routes.map(route => Sender.new(plan, route))
@@ -60,16 +67,24 @@ fn run_link(seed: u32, timing: Timing, first_cycle: u32, cycles: Size) -> Set<Te
     }
 
     if rng.chance(0.02) {
-      // Any change of timing is safe that doesn't lower max_lead.
+      // Only a station that saves can safely lower max_lead, or start with its count set back.
+      lowest_lead = if saves { 0 } else { Int(model.timing.max_lead) }
+      started = if saves { [now, now.saturating_sub(3), 0][rng.below(3)] } else { now }
       changed = Timing {
         max_age: u16(rng.below(Int(timing.max_age) + 2)),
-        max_lead: model.timing.max_lead + u16(rng.below(2)),
+        max_lead: u16(lowest_lead + rng.below(model.timing.max_lead + 2 - lowest_lead)),
         max_silence: u32(rng.below(Int(timing.max_silence) + 2)),
       }
 
       next_timing = if rng.chance(0.5) { changed } else { model.timing }
-      receiver = Receiver.new(plan, routes[0], next_timing, now, :nothing)
-      model = Model { timing: next_timing, started: now, accepted: model.accepted }
+      saved: Saved = if saves and model.accepted.max() is some(newest) {
+        :cycle(newest.saturating_add(u32(rng.below(4))))
+      } else {
+        :nothing
+      }
+
+      receiver = Receiver.new(plan, routes[0], next_timing, started, saved)
+      model = Model { timing: next_timing, started, saved, accepted: model.accepted }
     }
 
     recent = wire.last_items(routes.size * (lead + timing.max_age + 3))
@@ -109,15 +124,16 @@ test "a receiver agrees with the model" (
 ) {
   // A run that would pass the last cycle ends on it instead.
   first_cycle = min(start, 0xffff_ffff - (cycles_per_run - 1))
-  _ = run_link(seed, Timing { max_age, max_lead, max_silence }, first_cycle, cycles_per_run)
+  timing = Timing { max_age, max_lead, max_silence }
+  _ = run_link(seed, timing, first_cycle, cycles_per_run, saves: each(false, true))
 }
 
 test "long runs agree too, and reach both states and every way to reject an intact frame" {
+  timing = Timing { max_age: 3, max_lead: 1, max_silence: 4 }
+  saves = each(false, true)
   var outcomes = Set<Text>()
   for seed in u32(0)..8 {
-    outcomes.add_all(
-      run_link(seed, Timing { max_age: 3, max_lead: 1, max_silence: 4 }, 0xffff - 200, 400)
-    )
+    outcomes.add_all(run_link(seed, timing, 0xffff - 200, 400, saves))
   }
 
   expect outcomes.size == 2 + 7
