@@ -77,7 +77,7 @@ pub unique type Receiver {
   pub readonly deadline: Int,
 } where delivered.size.is_power_of_two()
   claim @residue == residue_of(@route) and @plan.has(@route)
-  claim @start_cycle <= @newest_cycle <= @clock + @timing.max_lead
+  claim @start_cycle <= @newest_cycle <= max(@start_cycle, @clock + @timing.max_lead)
   claim every cycle in @history { @start_cycle < cycle <= @newest_cycle }
   claim @newest_cycle == if @history.last() is some(last) { Int(last) } else { @start_cycle }
 
@@ -96,10 +96,9 @@ pub unique type Receiver {
     }
   }
 
-// Makes a receiver that starts out restrictive, and accepts cycles after `now + timing.max_lead`.
-// One that ran before a restart could have accepted any of the others. That sum mustn't be less
-// than any earlier receiver's was at its end. README.md says how to keep to that if you lower
-// `max_lead`.
+// Makes a receiver that starts out restrictive, and accepts cycles after both the saved one and
+// `now + timing.max_lead`. One that ran before a restart could have accepted any of the others.
+// With nothing saved, that sum mustn't be less than any earlier receiver's was at its end.
 pub fn Receiver.new(plan: Plan, route: Route, timing: Timing, now: u32, saved: Saved) -> Receiver
     fails NotInPlan {
   claim succeeds == plan.has(route)
@@ -108,13 +107,26 @@ pub fn Receiver.new(plan: Plan, route: Route, timing: Timing, now: u32, saved: S
   }
 
   claim if succeeds { result.clock == now and result.is_silent() }
-  claim if succeeds { result.newest_cycle == now + timing.max_lead }
   claim if succeeds {
-    result.start_cycle == now + timing.max_lead and result.history.is_empty()
+    result.newest_cycle == result.start_cycle and result.history.is_empty()
+  }
+
+  claim if succeeds {
+    result.start_cycle
+      == if saved is :cycle(cycle) and cycle > now + timing.max_lead {
+        Int(cycle)
+      } else {
+        now + timing.max_lead
+      }
   }
 
   if not plan.has(route) { fail NotInPlan { route } }
-  start_cycle = Int(now) + timing.max_lead
+  window_end = Int(now) + timing.max_lead
+  start_cycle = match saved {
+    :nothing => window_end
+    :cycle(cycle) => max(window_end, Int(cycle))
+  }
+
   slots = 1 << (u64(timing.max_age) + timing.max_lead).bit_width()
   Receiver {
     plan,

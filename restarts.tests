@@ -1,11 +1,14 @@
 // Rule 1 across restarts, for a caller that does just what README.md says.
 import ./plain { plain_frame }
-import ./unsent { Plan, Receiver, Route, Saved, Timing }
+import ./unsent { Plan, Receiver, Rejection, Route, Saved, Timing }
 
 const west = Route { sender: 11, receiver: 1 }
+const east = Route { sender: 12, receiver: 1 }
+const last_cycle: u32 = 0xffff_ffff
 
-fn receiver_at(now: u32, max_lead: u16, saved: Saved = :nothing) -> Receiver {
-  Receiver.new(Plan.new([west]), west, Timing { max_age: 9, max_lead, max_silence: 5 }, now, saved)
+fn receiver_at(now: u32, max_lead: u16, saved: Saved = :nothing, max_age: u16 = 2) -> Receiver {
+  timing = Timing { max_age, max_lead, max_silence: 3 }
+  Receiver.new(Plan.new([west, east]), west, timing, now, saved)
 }
 
 fn frame(cycle: u32, route: Route = west) -> List<u8> {
@@ -16,34 +19,88 @@ test "a restart with a lower max_lead doesn't let a message in again" {
   var before = receiver_at(90, max_lead: 5)
   expect before.receive(frame(105), 100) succeeds
   var after = receiver_at(101, max_lead: 1, saved: :cycle(105))
+  expect after.receive(frame(105), 104) fails :before_start(105)
   expect after.receive(frame(105), 105) fails :before_start(105)
   expect after.state(105) is :restrictive
+  expect after.receive(frame(106), 105).cycle == 106
+  expect after.deadline == 109
 }
 
 test "a reboot with the count at 0 doesn't let a message in again" {
   var before = receiver_at(0, max_lead: 1)
   expect before.receive(frame(1000), 1000) succeeds
   var after = receiver_at(0, max_lead: 1, saved: :cycle(1000))
-  expect after.receive(frame(1000), 1000) fails :before_start(1000)
-  expect after.state(1000) is :restrictive
+  echoes: List<(u32, Rejection)> = [
+    (0, :early(1000)),
+    (1000, :before_start(1000)),
+    (1003, :stale(1000)),
+  ]
+
+  for (now, expected) in echoes {
+    expect after.receive(frame(1000), now) fails rejection and rejection == expected
+    expect after.state(now) is :restrictive and after.deadline == 0
+  }
+
+  expect after.receive(frame(1003), 1003).cycle == 1003
+}
+
+test "before the count reaches the saved cycle, each rejection has its own reason" {
+  var receiver = receiver_at(101, max_lead: 1, saved: :cycle(105))
+  expect receiver.receive(frame(102, east), 102) fails :wrong_sender(route) and route == east
+  expect receiver.receive([0], 102) fails :too_short
+  expect receiver.receive(frame(103), 102) fails :before_start(103)
+  expect receiver.receive(frame(102), 101) fails :clock_went_back
+}
+
+test "a saved cycle that's long past bars as much as nothing saved does" {
+  var receiver = receiver_at(200, max_lead: 2, saved: each(Saved.cycle(50), Saved.nothing))
+  expect receiver.receive(frame(202), 202) fails :before_start(202)
+  expect receiver.receive(frame(203), 202).cycle == 203
+}
+
+test "a second restart with the same saved cycle bars no more and no less" {
+  var receiver = receiver_at(101, max_lead: 1, saved: :cycle(105))
+  expect receiver.state(101) is :restrictive
+  receiver = receiver_at(102, max_lead: 0, saved: :cycle(105))
+  expect receiver.receive(frame(105), 105) fails :before_start(105)
+  expect receiver.receive(frame(106), 106).cycle == 106
+  expect receiver.receive(frame(106), 106) fails :repeated(106)
+}
+
+test "a cycle that's saved ahead bars those that were never delivered too" {
+  var receiver = receiver_at(1501, max_lead: 1, saved: :cycle(2000))
+  expect receiver.receive(frame(2000), 2000) fails :before_start(2000)
+  expect receiver.receive(frame(2001), 2000).cycle == 2001
+  expect receiver.receive(frame(1999), 2000) fails :before_start(1999)
+}
+
+test "the first cycle and the last ones can be saved" {
+  var first = receiver_at(0, max_lead: 0, saved: :cycle(0))
+  expect first.receive(frame(0), 0) fails :before_start(0)
+  expect first.receive(frame(1), 1).cycle == 1
+
+  var one_left = receiver_at(0, max_lead: 1, saved: :cycle(last_cycle - 1))
+  expect one_left.receive(frame(last_cycle), last_cycle).cycle == last_cycle
+
+  var none_left = receiver_at(0, max_lead: 1, saved: :cycle(last_cycle))
+  expect none_left.receive(frame(last_cycle), last_cycle) fails :before_start(0xffff_ffff)
 }
 
 // Only the receiver is lost in a restart.
 type Station { now: u32, max_lead: u16, floor: u32 = 0, receiver: Receiver }
 
 fn Station.new(now: u32, max_lead: u16) -> Station {
-  Station { now, max_lead, receiver: receiver_at(0, max_lead) }
+  Station { now, max_lead, receiver: receiver_at(0, max_lead, max_age: 9) }
 }
 
 fn Station.restart(edit self, max_lead: u16) {
   if max_lead < @max_lead { @floor = max(@floor, @now + @max_lead) }
   @max_lead = max_lead
-  @receiver = receiver_at(max(@now, @floor), max_lead)
+  @receiver = receiver_at(max(@now, @floor), max_lead, max_age: 9)
 }
 
 fn Station.accepts(edit self, cycle: u32) -> Bool {
-  frame = plain_frame("proceed", cycle, west.sender, west.receiver)
-  _ = @receiver.receive(frame, @now) catch _ { return false }
+  _ = @receiver.receive(frame(cycle), @now) catch _ { return false }
   true
 }
 
@@ -91,7 +148,7 @@ test "saving each delivery as the floor covers a count that's set back too" (
   var station = Station.new(now: 0, max_lead: 0)
   for (now, max_lead) in starts {
     station.now = now
-    station.receiver = receiver_at(max(station.now, station.floor), max_lead)
+    station.receiver = receiver_at(max(station.now, station.floor), max_lead, max_age: 9)
     for _ in 0..20 {
       station.now += 1
       cycle = station.now + max_lead
