@@ -5,11 +5,6 @@
   the cycle. With just those, a payload that starts `ff ff ff ff 00` could lose or gain a zero and
   still be delivered, every time. So the size is folded in, unsent. Frames don't grow, but their
   checks differ from those of earlier versions, so both ends of a link have to be updated together.
-- **Who keeps rule 1 across a restart?** The spec doesn't mention restarts, and the package saves
-  nothing. A new receiver bars the cycles up to its `now + max_lead`, which is enough unless the
-  caller has set the count back or lowered `max_lead`. It can't see either, so those are left to the
-  caller, who saves a floor as README.md says. One who doesn't can have a message delivered twice.
-  The alternative is for `Receiver.new` to demand a saved cycle, so every station needs storage.
 - **Should a clash outside the receive window also be refused?** The spec only asks about clashes
   within it. But if two senders clash at far-apart cycles, a message that one sent long ago could
   be accepted again as the other's. So a plan is refused if two routes clash at any two cycles.
@@ -32,23 +27,28 @@
 
 ## Rules that must always hold
 1. An undamaged message is never accepted twice, or after a later one, in cycles 0 to 2^32 - 1.
-   That includes across restarts, for which the caller must never lower `now + max_lead`.
+   Given a saved cycle at each start, none is acted on twice or out of order through any number of
+   restarts, whatever happens to the count, the timing or the plan.
 2. A message that's damaged, from the wrong cabinet, for another cabinet or outside the receive
    window is never acted on, short of a chance match of both checks.
 3. A plan is refused if two senders' check values could be confused.
 4. A rejected message never postpones the silence deadline.
 5. After silence, or a count that went back, the link is restrictive, and stays so until a fresh
    message is accepted.
-6. A fresh, intact message from the right cabinet is always delivered, exactly as it was sent.
+6. A fresh, intact message from the right cabinet is always delivered, exactly as it was sent,
+   unless its cycle is barred. A new receiver bars those up to the greater of the saved cycle and
+   its first `now + max_lead`, and no others.
 7. The reason that's given for rejecting an undamaged message is the true one.
 
 ## Other rules
+- A delivery that wasn't saved, and so wasn't acted on, may be delivered again after a restart.
 - Cycle 0 can be sealed but is never delivered, since even a receiver that starts at 0 bars it.
 - The count doesn't wrap around. After cycle 2^32 - 1, start again at 0 with new station numbers,
-  or old messages would be fresh again.
+  or old messages would be fresh again. The new routes have nothing saved.
 - While `now` is below the highest that a receiver has been given, it's restrictive and rejects
   everything. A `now` that's far in the future by mistake therefore calls for a new receiver.
-  That one may start at the true count, if nothing was delivered under the mistaken one.
+  That one starts at the true count. If a message was acted on under the mistaken one, the saved
+  cycle keeps the link down until the count gets there, or the route has new station numbers.
 - A route that isn't in the plan isn't checked against it. If it's to another station, it has a
   chance of one in 2^32 of clashing with each route that is.
 - A new sender doesn't know which cycles the last one sealed. If it seals one again, at most one of

@@ -16,7 +16,9 @@ fn main() {
 
   var west_cabinet = Sender.new(plan, west), east_cabinet = Sender.new(plan, east)
   timing = Timing { max_age: 2, max_lead: 0, max_silence: 3 }
-  var box = Receiver.new(plan, west, timing, now: 0)
+
+  // This is the route's first start. At a later one, pass the `:cycle(n)` that you stored.
+  var box = Receiver.new(plan, west, timing, now: 0, saved: :nothing)
 
   frame = west_cabinet.seal("go", 1)
   for arrival in [frame, frame, east_cabinet.seal("go", 1)] {
@@ -25,6 +27,7 @@ fn main() {
       continue
     }
 
+    // Store `delivery.cycle` here, before you act on it. See Restarts.
     Console.print("delivered: {delivery.payload.utf8_lossy()}")
   }
 
@@ -51,7 +54,7 @@ Stations and cycles are `u32`s. The package reads no clock, so you pass it the c
 | `Sender.new(plan, route)` | Makes the sending end of a route. |
 | `sender.seal(payload, cycle)` | Returns a frame. Each cycle has to be later than the last. |
 | `sender.trailer(payload, cycle)` | The same, but returns just the eight bytes, for your own buffer. |
-| `Receiver.new(plan, route, timing, now)` | Makes the receiving end. It listens to one route, and starts out restrictive. |
+| `Receiver.new(plan, route, timing, now, saved)` | Makes the receiving end. It listens to one route, and starts out restrictive. `saved` is a `Saved`: `:cycle(n)` or `:nothing`. |
 | `receiver.receive(frame, now)` | Returns the payload and its cycle, or fails with a `Rejection`. |
 | `receiver.state(now)` | Returns `:live` for `max_silence` cycles after the one in which a message was accepted, and then `:restrictive`. |
 | `receiver.deadline` | The first cycle in which it will be restrictive. It's 0 before the first delivery, and after `now` goes back. |
@@ -67,23 +70,50 @@ up to 65,535. A rejection is the first of these that applies.
 | `:wrong_receiver(route)` | It was sealed for another station. |
 | `:wrong_sender(route)` | It was sealed for this station, by another cabinet. |
 | `:stale(cycle)`, `:early(cycle)` | It was sealed before or after the window. |
-| `:before_start(cycle)` | It could have been accepted before a restart. A new receiver only takes cycles after its first `now + max_lead`. |
+| `:before_start(cycle)` | It could have been accepted before a restart. A new receiver only takes cycles after both the saved one and its first `now + max_lead`. |
 | `:repeated(cycle)` | That cycle has been delivered. |
 | `:out_of_order(cycle)` | That cycle hasn't been delivered, but a later one has. |
 
 ## Restarts
-A new receiver doesn't know what the last one delivered, so it bars every cycle up to its first
-`now + max_lead`. **That sum mustn't be less than the old receiver's highest,** or a message could
-be delivered twice or out of order, and the package can't check this for you. So keep the count
-going across a restart, at the sender too, and stop using the old receiver. The plan, `max_age` and
-`max_silence` can change freely.
+The package stores nothing, so keep a saved cycle for each route. That's any cycle at or above every
+delivery that the station has acted on. **Store it before you act,** and pass it at every start,
+with the true count. No message is then acted on twice or out of order, whatever happens to the
+count, the timing or the plan.
 
-For anything else, save a cycle called the floor, and give `Receiver.new` `max(now, floor)` at
-**every** start from then on. The receiver rejects everything until the count gets there.
-- Before you lower `max_lead`, stop the old receiver, and raise the floor to at least `now` plus the
-  old `max_lead`.
-- If a restart could set the count back, raise the floor to each delivery's cycle before you act on
-  it.
+```stet
+// `load`, `store` and `act_on` are yours. `load` returns `:nothing` until the first `store`.
+var saved: Saved = load()
+var box = Receiver.new(plan, west, timing, now, saved)
+
+// For each delivery:
+is_saved = saved is :cycle(cycle) and delivery.cycle <= cycle
+if not is_saved {
+  next: Saved = :cycle(delivery.cycle.saturating_add(ahead))
+  store(next)  // If this fails, don't act.
+  saved = next
+}
+
+act_on(delivery.payload)
+```
+
+A new receiver bars every cycle up to the greater of the saved one and its first `now + max_lead`,
+and no others. Stop using the old receiver. A write that's cut short has to leave the old cycle or
+the new one, and storage that can't be read isn't `:nothing`.
+
+**To spare flash memory,** save well ahead. With an `ahead` of 0, that code writes for every
+delivery, and with 1,000, at most once in 1,001 cycles. The price is that after a restart, the link
+stays down until a message that was sealed after the saved cycle arrives in the window.
+- If the counts keep going, that loses the messages of up to `ahead` cycles after the last delivery.
+  At ten cycles a second, 1,000 ahead can keep the link down for about 100 seconds.
+- If a count is set back, the link is also down while it climbs again. From 0, that takes as long as
+  it did the first time, so restore the count if you can.
+- With 2^32 - 1 saved, the route never delivers again.
+
+**With `:nothing` saved,** a receiver can't know what came before, and only bars the cycles up to its
+first `now + max_lead`. If that's less than an earlier receiver's highest, because the count was set
+back or `max_lead` was lowered, a message can be delivered twice or out of order. So when a station
+that has already run begins to save, first store the highest `now + max_lead` that it ever reached,
+capped at 2^32 - 1.
 
 ## The wire
 A frame is `payload, CRC-32, CRC-32C`. Both are the standard CRCs of `payload, cycle, sender,
@@ -110,9 +140,13 @@ one takes about 10 ns more. A plan of a million routes is checked in 0.1 s.
 ## What's proved
 - A receiver's deliveries have strictly rising cycles, and an accepted frame is never accepted
   again, whatever arrives and whatever `now` is.
-- Both hold across any number of restarts, with any change of plan or timing, if no restart lowers
-  `now + max_lead`, or at least none takes it below a cycle that was delivered. Keeping to that is
-  the caller's job.
+- If each start's saved cycle is at or above all that the station has acted on, it never acts on a
+  message twice or out of order, through any number of restarts, with any count, timing or plan.
+  Storing that cycle is the caller's job.
+- With nothing saved, deliveries stay in order through any number of restarts, with any change of
+  plan or timing, if none takes `now + max_lead` below a cycle that was delivered.
+- A new receiver bars exactly the cycles up to the greater of the saved one and its first
+  `now + max_lead`. A saved cycle never causes `:clock_went_back`, and never makes the link live.
 - An undamaged message on the receiver's route is delivered, with the payload and cycle that were
   sealed, exactly when it's in the window and later than every cycle that was delivered or that's
   barred after a start. One on another route of the plan is rejected, and that route is named. Both
@@ -148,10 +182,12 @@ time, and nothing stops you from making two.
   - Longer bursts, a stuck line, frames that are split or run together and scattered flips are
     tried on generated payloads, and single flips on one of 16 MB.
 - That routes never clash if all their stations are numbered below 65,536.
-- That the two ways to keep a floor, under Restarts, keep deliveries in order.
+- That saving ahead, as under Restarts, keeps deliveries in order, and what it costs in writes and
+  lost messages.
 - The text of each rejection and refusal.
 - That the compiler stops an importer from copying a sender or a receiver, or changing their fields.
   The proofs rely on that.
+- That the compiler refuses a call of `Receiver.new` that doesn't say what was saved.
 
 The whole link is also compared with a model, under loss, delay, repeats, damage, misrouting and
 restarts.

@@ -105,8 +105,7 @@ test "a restart doesn't let in a message that was overtaken" {
   expect after.receive(frame(99), 100) fails :before_start(99)
 }
 
-// restarts.tests covers a second restart before the count gets there.
-test "max_lead is lowered safely by starting that many cycles later" {
+test "a receiver that's started ahead of the count rejects everything until the count gets there" {
   var before = started_at(0, Timing { ..usual, max_lead: 5 })
   expect before.receive(frame(105), 100) succeeds
   var after = started_at(100 + 4, Timing { ..usual, max_lead: 1 })
@@ -153,7 +152,6 @@ test "the link is restrictive at first, and after silence, until a fresh message
   expect receiver.state(200) is :live
 }
 
-// Starting ahead is how README.md has a caller lower max_lead.
 test "a receiver that's started ahead of the count has no deadline still to come" {
   expect started_at(100 + 4).deadline <= 100
 }

@@ -86,21 +86,33 @@ test "the first cycle and the last ones can be saved" {
   expect none_left.receive(frame(last_cycle), last_cycle) fails :before_start(0xffff_ffff)
 }
 
-// Only the receiver is lost in a restart.
-type Station { now: u32, max_lead: u16, floor: u32 = 0, receiver: Receiver }
+// It saves as README.md says, and only the receiver is lost in a restart.
+type Station {
+  now: u32,
+  max_lead: u16,
+  ahead: u32,
+  saved: Saved = :nothing,
+  writes: Int = 0,
+  receiver: Receiver,
+}
 
-fn Station.new(now: u32, max_lead: u16) -> Station {
-  Station { now, max_lead, receiver: receiver_at(0, max_lead, max_age: 9) }
+fn Station.new(now: u32, max_lead: u16, ahead: u32 = 0) -> Station {
+  Station { now, max_lead, ahead, receiver: receiver_at(0, max_lead, max_age: 9) }
 }
 
 fn Station.restart(edit self, max_lead: u16) {
-  if max_lead < @max_lead { @floor = max(@floor, @now + @max_lead) }
   @max_lead = max_lead
-  @receiver = receiver_at(max(@now, @floor), max_lead, max_age: 9)
+  @receiver = receiver_at(@now, max_lead, @saved, max_age: 9)
 }
 
 fn Station.accepts(edit self, cycle: u32) -> Bool {
-  _ = @receiver.receive(frame(cycle), @now) catch _ { return false }
+  delivery = @receiver.receive(frame(cycle), @now) catch _ { return false }
+  is_saved = @saved is :cycle(saved) and delivery.cycle <= saved
+  if not is_saved {
+    @saved = :cycle(delivery.cycle.saturating_add(@ahead))
+    @writes += 1
+  }
+
   true
 }
 
@@ -112,16 +124,19 @@ test "a crash soon after max_lead is lowered doesn't let a message in again" {
   station.restart(max_lead: 1)
   station.now = 105
   expect not station.accepts(105)
+  expect station.accepts(106)
 }
 
 type Lead = u16 where it <= 9
+type Ahead = u32 where it <= 30
 type Step = tick | crash | change_lead(Lead)
 
 test "no mix of crashes and changes of max_lead lets a message in again" (
   first_lead: Lead,
+  ahead: Ahead,
   steps: List<Step>,
 ) {
-  var station = Station.new(now: 100, max_lead: first_lead), newest = u32(0)
+  var station = Station.new(now: 100, max_lead: first_lead, ahead: ahead), newest = u32(0)
   for step in steps {
     match step {
       :tick => station.now += 1
@@ -137,28 +152,54 @@ test "no mix of crashes and changes of max_lead lets a message in again" (
     }
   }
 
-  // The link is back once the old lead and the new one have both passed.
-  station.now += 9 + 9 + 1
+  // The link is back once the greatest lead, and what was saved ahead, have passed.
+  station.now += 9 + ahead + 1
   expect station.accepts(station.now)
 }
 
-test "saving each delivery as the floor covers a count that's set back too" (
-  starts: List<(u8, Lead)>,
-) {
-  var station = Station.new(now: 0, max_lead: 0)
+test "nor does a count that's set back" (ahead: Ahead, starts: List<(u8, Lead)>) {
+  var station = Station.new(now: 0, max_lead: 0, ahead: ahead), newest = u32(0)
   for (now, max_lead) in starts {
     station.now = now
-    station.receiver = receiver_at(max(station.now, station.floor), max_lead, max_age: 9)
+    station.restart(max_lead)
     for _ in 0..20 {
       station.now += 1
       cycle = station.now + max_lead
       if station.accepts(cycle) {
-        expect cycle > station.floor
-        station.floor = cycle
+        expect cycle > newest
+        newest = cycle
       }
     }
   }
 
-  station.now = max(station.now, station.floor) + 9 + 1
+  station.now = max(station.now, newest + ahead) + 1
   expect station.accepts(station.now)
+}
+
+test "saving 1,000 ahead writes once in 1,001 cycles, and a restart loses up to 1,000" {
+  var station = Station.new(now: 0, max_lead: 1, ahead: 1000)
+  for now in u32(2)..=2004 {
+    station.now = now
+    expect station.accepts(now)
+  }
+
+  // The worst time to restart is just after a write, as here.
+  expect station.writes == 3 and station.saved == :cycle(3004)
+  station.now = each(2004, 0)
+  station.restart(max_lead: 1)
+  while station.now < 3004 {
+    station.now += 1
+    expect not station.accepts(station.now)
+  }
+
+  expect station.accepts(3005)
+}
+
+test "saving ahead stops at the last cycle, and doesn't wrap around" {
+  var station = Station.new(now: last_cycle - 5, max_lead: 1, ahead: 1000)
+  expect station.accepts(last_cycle - 4)
+  expect station.saved == :cycle(last_cycle)
+  station.restart(max_lead: 0)
+  station.now += 1
+  expect not station.accepts(last_cycle - 4)
 }
