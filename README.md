@@ -46,7 +46,8 @@ demo/main.stet runs a signal box over a simulated bad cable. To see it:
 `stet build demo/main.stet -o tmp/demo && tmp/demo`.
 
 ## Calls
-Stations and cycles are `u32`s. The package reads no clock, so you pass it the cycle.
+Stations and cycles are `u32`s. The package reads no clock, so you pass it the cycle. Keep a
+watchdog on that count, because a live link stays live if it stops.
 
 | Call | What it does |
 |-|-|
@@ -58,6 +59,9 @@ Stations and cycles are `u32`s. The package reads no clock, so you pass it the c
 | `receiver.receive(frame, now)` | Returns the payload and its cycle, or fails with a `Rejection`. |
 | `receiver.state(now)` | Returns `:live` for `max_silence` cycles after the one in which a message was accepted, and then `:restrictive`. |
 | `receiver.deadline` | The first cycle in which it will be restrictive. It's 0 before the first delivery, and after `now` goes back. |
+
+Silence counts from a message's arrival, so a command can be in force until `max_age + max_silence`
+cycles after its own.
 
 The receive window runs from `now - max_age` to `now + max_lead`, and each of those limits can be
 up to 65,535. A rejection is the first of these that applies.
@@ -163,6 +167,8 @@ one takes about 10 ns more. A plan of a million routes is checked in 0.1 s.
   receiver but its record of `now`.
 - The link is restrictive at first, once `now` is more than `max_silence` cycles past a delivery,
   and once `now` has gone back. In each case only a delivery ends that. Otherwise it's live.
+- A command is never in force more than `max_age + max_silence` cycles after its own, by the
+  receiver's count.
 - However `now` jumps about, a delivery is never in force after `now` has changed more than
   `max_silence` times. If `now` stops changing, the receiver can't tell that time is passing.
 - A sender refuses exactly the cycles that aren't later than its last.

@@ -242,7 +242,7 @@ spec fn goes_back(start: u32, events: [Event]) -> Bool {
 }
 
 // Whatever is rejected after a delivery, the link is restrictive once max_silence cycles have
-// passed, and not before unless the count goes back.
+// passed, and not before unless the count goes back. That also limits how old a command can get.
 pub fn rejections_do_not_keep_it_live(
   edit receiver: Receiver,
   frame: [u8],
@@ -251,6 +251,11 @@ pub fn rejections_do_not_keep_it_live(
   later: u32,
 ) -> State? {
   claim if later > now + old receiver.timing.max_silence { result is not some(:live) }
+  claim if result is some(:live) {
+    cycle_of(frame, old receiver.residue) is some(cycle)
+      and later <= cycle + old receiver.timing.max_age + old receiver.timing.max_silence
+  }
+
   claim if result is some(:restrictive) {
     later > now + old receiver.timing.max_silence
       or later < now

@@ -152,6 +152,13 @@ test "the link is restrictive at first, and after silence, until a fresh message
   expect receiver.state(200) is :live
 }
 
+test "the oldest message is in force until max_age + max_silence cycles after its own" {
+  var receiver = started_at(0)
+  expect receiver.receive(frame(100), 100 + 3) succeeds
+  expect receiver.state(100 + 3 + 5) is :live
+  expect receiver.state(100 + 3 + 5 + 1) is :restrictive
+}
+
 test "a receiver that's started ahead of the count has no deadline still to come" {
   expect started_at(100 + 4).deadline <= 100
 }
