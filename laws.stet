@@ -97,11 +97,9 @@ pub fn first_true_reason_is_given(
   claim succeeds and result
 
   var receiver = Receiver.new(plan, route, timing, started, saved), delivered = List<u32>()
-  spec start_cycle = receiver.start_cycle
   for event in events {
     invariant receiver.history == delivered and receiver.clock <= now
     invariant receiver.route == route and receiver.timing == timing
-    invariant receiver.start_cycle == start_cycle
 
     if handle(edit receiver, event) is some(earlier) { delivered.push(earlier) }
   }
