@@ -4,9 +4,9 @@
 None.
 
 ## Rules that must always hold
-1. A receiver never accepts an undamaged message twice, or after a later one, in cycles 0 to 2^32 - 1.
-   Given a saved cycle at each start, none is acted on twice or out of order through any number of
-   restarts, whatever happens to the count, the timing or the plan.
+1. A receiver never accepts an undamaged message twice, or after a later one, in cycles 0 to
+   2^32 - 1. Given a saved cycle at each start, none is acted on twice or out of order through any
+   number of restarts, whatever happens to the count, the timing or the plan.
 2. A message that's damaged, from the wrong cabinet, for another cabinet or outside the receive
    window is never acted on, short of a chance match of both checks. The checks cover the payload's
    size too.

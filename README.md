@@ -113,11 +113,11 @@ stays down until a message that was sealed after the saved cycle arrives in the 
   it did the first time, so restore the count if you can.
 - With 2^32 - 1 saved, the route never delivers again.
 
-**With `:nothing` saved,** a receiver can't know what came before, and only bars the cycles up to its
-first `now + max_lead`. If that's less than an earlier receiver's highest, because the count was set
-back or `max_lead` was lowered, a message can be delivered twice or out of order. So when a station
-that has already run begins to save, first store the highest `now + max_lead` that it ever reached,
-capped at 2^32 - 1.
+**With `:nothing` saved,** a receiver can't know what came before, and only bars the cycles up to
+its first `now + max_lead`. If that's less than an earlier receiver's highest, because the count was
+set back or `max_lead` was lowered, a message can be delivered twice or out of order. So when a
+station that has already run begins to save, first store the highest `now + max_lead` that it ever
+reached, capped at 2^32 - 1.
 
 ## The wire
 A frame is `payload, CRC-32, CRC-32C`. Both are the standard CRCs of `payload, cycle, sender,
