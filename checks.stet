@@ -66,6 +66,11 @@ pub inline fn Residue.of_frame(payload: [u8], checks: u64) -> Residue {
 // This is the same in every cycle. Two routes can be confused exactly when theirs are equal.
 pub fn Residue.signature(self) -> u32 { u32(@bits >> 32) }
 
+// Returns the residue that the frame would have left if these bits of its sender had been flipped.
+pub fn Residue.with_sender_flipped(self, bits: u32) -> Residue {
+  Residue { bits: @bits ^ (u64(bits) << 32) }
+}
+
 // Returns the cycle in which the route would leave this residue, or none if it never would.
 pub fn Residue.cycle_on(self, route: Residue) -> u32? {
   claim (result is not none) == (@signature() == route.signature()) by bits

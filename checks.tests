@@ -61,7 +61,7 @@ test "two senders to one receiver never share a signature" (a: u32, b: u32, rece
 // Returns how the signature changes when each bit of a frame is flipped, in the order that they're
 // sent. That depends only on how far the bit is from the frame's end, and the changes combine by
 // xor. So what's true of these is true of every payload of up to this size.
-fn signature_changes(size: Size) -> List<u32> {
+pub fn signature_changes(size: Size) -> List<u32> {
   intact = Residue.of_frame(List.filled(size, u8(0)), 0).signature()
   List.filled_by(8 * (size + checks_size), bit => {
     var frame = List.filled(size + checks_size, u8(0))
@@ -71,7 +71,7 @@ fn signature_changes(size: Size) -> List<u32> {
 }
 
 // Whether no choice of one or more of the changes cancels out, by Gaussian elimination.
-fn never_cancel(changes: [u32]) -> Bool {
+pub fn never_cancel(changes: [u32]) -> Bool {
   var reduced = List<u32>()
   for change in changes {
     var rest = change

@@ -22,6 +22,19 @@ pub fn plain_frame(payload: [u8], cycle: u32, sender: u32, receiver: u32) -> Lis
   frame
 }
 
+// A route is its sender and its receiver.
+pub fn plain_request(route: (u32, u32), start: u64, serial: u64, at: u32, count: u32) -> List<u8> {
+  plain_frame(plain_contents(start, serial, at, count), 1, route.0 ^ 0x4c49_4e4b, route.1)
+}
+
+pub fn plain_reply(route: (u32, u32), start: u64, serial: u64, at: u32, count: u32) -> List<u8> {
+  plain_frame(plain_contents(start, serial, at, count), 2, route.0 ^ 0x4c49_4e4b, route.1)
+}
+
+fn plain_contents(start: u64, serial: u64, at: u32, count: u32) -> List<u8> {
+  concat([start.le_bytes(), serial.le_bytes(), at.le_bytes(), count.le_bytes()])
+}
+
 test "the plain CRCs give the published check values" {
   expect plain_crc(0xedb8_8320, "123456789") == 0xcbf4_3926
   expect plain_crc(0x82f6_3b78, "123456789") == 0xe306_9283
