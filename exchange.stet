@@ -80,6 +80,24 @@ pub spec fn is_sealed_as(frame: [u8], kind: Kind, route: Route) -> Bool {
   }
 }
 
+// Whether it's that kind of frame on a route of the plan, which only has those kinds that can't be
+// confused with a message.
+pub spec fn is_frame_of(frame: [u8], plan: Plan, kind: Kind, route: Route) -> Bool {
+  plan.has(route)
+    and is_sealed_as(frame, kind, route)
+    and (kind is :message or rival_of(plan, route) is none)
+}
+
+// Whether it's no frame of the plan at all.
+pub spec fn is_foreign_to(frame: [u8], plan: Plan) -> Bool {
+  every route: Route {
+    not plan.has(route)
+      or not (is_sealed_as(frame, :message, route)
+        or is_sealed_as(frame, :request, route)
+        or is_sealed_as(frame, :reply, route))
+  }
+}
+
 // Returns the route whose messages could be confused with this route's requests and replies. If
 // there's one, this route has no exchange.
 pub fn rival_of(plan: Plan, route: Route) -> Route? {

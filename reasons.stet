@@ -8,14 +8,15 @@ spec fn Receiver.is_true_of(self, rejection: Rejection, frame: [u8], now: u32) -
   match rejection {
     :clock_went_back => now < @clock
     :too_short => frame.size < 8
-    :damaged => frame.size >= 8
-      and every route: Route { not @plan.has(route) or not fits(frame, route) }
+    :damaged => frame.size >= 8 and is_foreign_to(frame, @plan)
     :wrong_sender(route) => @plan.has(route)
       and fits(frame, route)
       and route.receiver == @route.receiver
       and route.sender != @route.sender
     :wrong_receiver(route) =>
       @plan.has(route) and fits(frame, route) and route.receiver != @route.receiver
+    :stray_request(route) => is_frame_of(frame, @plan, :request, route)
+    :stray_reply(route) => is_frame_of(frame, @plan, :reply, route)
     :stale(cycle) => sealed_in == some(cycle) and cycle < now - @timing.max_age
     :early(cycle) => sealed_in == some(cycle) and cycle > now + @timing.max_lead
     :before_start(cycle) => sealed_in == some(cycle) and cycle <= @start_cycle

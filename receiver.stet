@@ -2,6 +2,7 @@
 part laws, reasons
 
 import ./checks { Residue, checks_size, cycle_of, senders_differ }
+import ./exchange { identify, is_foreign_to, is_frame_of }
 import ./plan { NotInPlan, Plan, Route, residue_of }
 import ./sender { Sender }
 
@@ -26,6 +27,8 @@ pub type Rejection =
   | damaged
   | wrong_sender(Route)
   | wrong_receiver(Route)
+  | stray_request(Route)
+  | stray_reply(Route)
   | stale(u32)
   | early(u32)
   | before_start(u32)
@@ -40,6 +43,8 @@ Rejection is Shown {
       :damaged => "damaged, or from a route that isn't in the plan"
       :wrong_sender(route) => "misrouted: it's from station {route.sender}"
       :wrong_receiver(route) => "misrouted: it's from station {route.sender} to {route.receiver}"
+      :stray_request(route) => "not for this end: it's a request on {route}"
+      :stray_reply(route) => "not for this end: it's a reply on {route}"
       :stale(cycle) => "stale: it was sealed in cycle {cycle}"
       :early(cycle) => "early: it was sealed for cycle {cycle}"
       :before_start(cycle) => "cycle {cycle} may have been delivered before this receiver started"
@@ -184,7 +189,7 @@ pub fn Receiver.receive(edit self, frame: [u8], now: u32) -> Delivery fails Reje
   if frame.size < checks_size { fail :too_short }
   payload = frame[..frame.size - checks_size]
   residue = Residue.of_frame(payload, frame.load_le64(payload.size))
-  cycle = residue.cycle_on(@residue) else fail @explain_mismatch(residue)
+  cycle = residue.cycle_on(@residue) else fail @explain_mismatch(frame.size, residue)
   if @objection_to(cycle) is some(rejection) { fail rejection }
 
   @delivered[@slot_of(cycle)] = cycle
@@ -213,9 +218,14 @@ fn Receiver.observe(edit self, now: u32) {
   if now < @clock { @deadline = 0 } else { @clock = now }
 }
 
-fn Receiver.explain_mismatch(self, residue: Residue) -> Rejection {
-  other = @plan.route_that_left(residue) else return :damaged
-  if other.receiver == @route.receiver { :wrong_sender(other) } else { :wrong_receiver(other) }
+fn Receiver.explain_mismatch(self, size: Size, residue: Residue) -> Rejection {
+  (kind, other) = identify(@plan, size, residue) else return :damaged
+  match kind {
+    :message if other.receiver == @route.receiver => :wrong_sender(other)
+    :message => :wrong_receiver(other)
+    :request => :stray_request(other)
+    :reply => :stray_reply(other)
+  }
 }
 
 // Returns what's wrong with an intact message of this route, if it isn't fresh.

@@ -1,4 +1,4 @@
-import ./plain { plain_frame }
+import ./plain { plain_frame, plain_reply, plain_request }
 
 const west = Route { sender: 11, receiver: 1 }
 const east = Route { sender: 12, receiver: 1 }
@@ -55,6 +55,19 @@ test "a misrouted message is traced to its route, however old it is" (cycle: u32
     sender: 1,
     receiver: 11,
   })
+}
+
+test "a request or a reply is named as one, even on the receiver's own route" (count: u32) {
+  var receiver = started_at(0)
+  route = each(west, east, back_to_west)
+  stations = (route.sender, route.receiver)
+  expect receiver.receive(plain_request(stations, 7, 0, 100, count), 100) fails rejection
+    and rejection == :stray_request(route)
+  expect receiver.receive(plain_reply(stations, 7, 0, 100, count), 100) fails rejection
+    and rejection == :stray_reply(route)
+  expect receiver.receive(plain_reply((13, 1), 7, 0, 100, count), 100) fails :damaged
+  expect receiver.deadline == 0
+  expect receiver.receive(frame(100), 100) succeeds
 }
 
 test "a cabinet that isn't in the plan is never accepted" (sender: u32, cycle: u32) {
@@ -226,6 +239,8 @@ test text_of {
   :damaged                      => "damaged, or from a route that isn't in the plan"
   :wrong_sender(east)           => "misrouted: it's from station 12"
   :wrong_receiver(west_to_yard) => "misrouted: it's from station 11 to 2"
+  :stray_request(east)          => "not for this end: it's a request on route 12 to 1"
+  :stray_reply(east)            => "not for this end: it's a reply on route 12 to 1"
   :stale(7)                     => "stale: it was sealed in cycle 7"
   :early(7)                     => "early: it was sealed for cycle 7"
   :before_start(7)              => "cycle 7 may have been delivered before this receiver started"
