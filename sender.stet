@@ -1,9 +1,20 @@
 // The sending end of a route.
 import ./checks { Residue, checks_for, checks_size, cycle_of }
+import ./exchange { Contents, Refusal, exchange_size, identify, is_foreign_to, is_frame_of }
 import ./plan { NotInPlan, Plan, Route, residue_of }
 
 // It's unique because a copy could seal a second message in the same cycle.
-pub unique type Sender { route: Residue, last_cycle: u32? }
+pub unique type Sender {
+  plan: Plan,
+  route: Route,
+  residue: Residue,
+  // How far the link count is ahead of the caller's own.
+  shift: u32,
+  // The caller's own count at the last seal, and at the last reply, or 0 if there was none.
+  last_cycle: u32?,
+  replied_at: u32,
+}
+  claim @residue == residue_of(@route) and @plan.has(@route)
 
 // A receiver takes one message for each cycle, in order, so it would have dropped this one.
 pub data CycleUsed { cycle: u32, last_cycle: u32 }
@@ -17,24 +28,32 @@ CycleUsed is Shown {
 pub fn Sender.new(plan: Plan, route: Route) -> Sender fails NotInPlan {
   claim succeeds == plan.has(route)
   claim if succeeds {
-    result.route == residue_of(route) and result.last_cycle is none
+    identical(result.plan, plan) and result.route == route and result.shift == 0
   }
 
+  claim if succeeds { result.last_cycle is none and result.replied_at == 0 }
+
   if not plan.has(route) { fail NotInPlan { route } }
-  Sender { route: residue_of(route), last_cycle: none }
+  Sender { plan, route, residue: residue_of(route), shift: 0, last_cycle: none, replied_at: 0 }
 }
 
+// Returns the link count when the caller's own is `now`. It may be past the last cycle.
+pub fn Sender.link_count(self, now: u32) -> Int { Int(now) + @shift }
+
 // Returns the frame to send, which is the payload and eight more bytes. Cycles may be skipped, but
-// each has to be later than the last.
-pub fn Sender.seal(edit self, payload: [u8], cycle: u32) -> List<u8> fails CycleUsed {
-  claim fails == (old @last_cycle is some(last) and cycle <= last)
+// each has to be later than the last. `cycle` is the caller's own count, and the message is sealed
+// in the link count.
+pub fn Sender.seal(edit self, payload: [u8], cycle: u32) -> List<u8> fails CycleUsed | Refusal {
+  claim fails == ((old @last_cycle is some(last) and cycle <= last) or cycle + @shift > 0xffff_ffff)
   claim @last_cycle == if succeeds { some(cycle) } else { old @last_cycle }
-  claim @route == old @route
+  claim identical(self, Sender { ..old self, last_cycle: @last_cycle })
   claim if succeeds {
     result.size == payload.size + 8 and result[..payload.size] == payload
   }
 
-  claim if succeeds { cycle_of(result, @route) == some(cycle) }
+  claim if succeeds {
+    cycle_of(result, @residue) is some(sealed_in) and sealed_in == cycle + @shift
+  }
 
   trailer = @trailer(payload, cycle)
   var frame = List<u8>()
@@ -46,20 +65,88 @@ pub fn Sender.seal(edit self, payload: [u8], cycle: u32) -> List<u8> fails Cycle
 
 // Like seal, but returns only the bytes to send after the payload, for a caller with its own
 // buffer.
-pub fn Sender.trailer(edit self, payload: [u8], cycle: u32) -> [u8; checks_size] fails CycleUsed {
-  claim fails == (old @last_cycle is some(last) and cycle <= last)
+pub fn Sender.trailer(edit self, payload: [u8], cycle: u32) -> [u8; checks_size]
+    fails CycleUsed | Refusal {
+  claim fails == ((old @last_cycle is some(last) and cycle <= last) or cycle + @shift > 0xffff_ffff)
   claim @last_cycle == if succeeds { some(cycle) } else { old @last_cycle }
   claim if succeeds {
-    Residue.of_frame(payload, result.load_le64(0)).cycle_on(@route) == some(cycle)
+    Residue.of_frame(payload, result.load_le64(0)).cycle_on(@residue) is some(sealed_in)
+      and sealed_in == cycle + @shift
   }
 
-  claim @route == old @route
+  claim identical(self, Sender { ..old self, last_cycle: @last_cycle })
   claim never allocates
 
   if @last_cycle is some(last_cycle) and cycle <= last_cycle {
     fail CycleUsed { cycle, last_cycle }
   }
 
+  link_count = u32.of(@link_count(cycle)) else fail Refusal.out_of_cycles
   @last_cycle = cycle
-  checks_for(payload, @route, cycle).le_bytes()
+  checks_for(payload, @residue, link_count).le_bytes()
+}
+
+// Takes any frame that arrived in cycle `now`. If it's a request on this route, this moves the link
+// count up to the request's, and returns the reply to send.
+pub fn Sender.reply(edit self, frame: [u8], now: u32) -> [u8; exchange_size] fails Refusal {
+  spec went_back = now < old @replied_at or (old @last_cycle is some(last) and now < last)
+  claim succeeds
+    == (is_frame_of(frame, @plan, :request, @route)
+      and not went_back
+      and now + old @shift <= 0xffff_ffff)
+
+  claim if succeeds {
+    now + @shift == max(now + old @shift, Contents.of(frame).link_count) and @replied_at == now
+  }
+
+  claim if succeeds {
+    is_frame_of(result, @plan, :reply, @route)
+      and Contents.of(result).link_count == now + @shift
+      and Contents.of(result).start_number == Contents.of(frame).start_number
+      and Contents.of(result).serial == Contents.of(frame).serial
+      and Contents.of(result).asked_at == Contents.of(frame).asked_at
+  }
+
+  // The reason that it gives is true.
+  claim if fails refusal {
+    match refusal {
+      :clock_went_back => went_back
+      :out_of_cycles => now + @shift > 0xffff_ffff
+      :too_short => frame.size < 8
+      :damaged => frame.size >= 8 and is_foreign_to(frame, @plan)
+      :stray_message(route) => is_frame_of(frame, @plan, :message, route)
+      :stray_request(route) => is_frame_of(frame, @plan, :request, route) and route != @route
+      :stray_reply(route) => is_frame_of(frame, @plan, :reply, route)
+    }
+  }
+
+  claim if fails { identical(self, old self) }
+  claim identical(self, Sender { ..old self, shift: @shift, replied_at: @replied_at })
+  claim never allocates
+  claim never panics
+
+  request = @read_request(frame)
+
+  // The reply has to be at or above every cycle that was sealed, since the receiver bars up to it.
+  if now < @replied_at or (@last_cycle is some(last_cycle) and now < last_cycle) {
+    fail :clock_went_back
+  }
+
+  link_count = u32.of(max(@link_count(now), Int(request.link_count))) else fail :out_of_cycles
+  @shift = link_count - now
+  @replied_at = now
+  Contents { ..request, link_count }.as_reply(@route)
+}
+
+fn Sender.read_request(self, frame: [u8]) -> Contents fails Refusal {
+  if frame.size < checks_size { fail :too_short }
+  payload = frame[..frame.size - checks_size]
+  residue = Residue.of_frame(payload, frame.load_le64(payload.size))
+  (kind, route) = identify(@plan, frame.size, residue) else fail :damaged
+  match kind {
+    :request if route == @route => Contents.of(frame)
+    :request => fail :stray_request(route)
+    :reply => fail :stray_reply(route)
+    :message => fail :stray_message(route)
+  }
 }

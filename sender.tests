@@ -1,7 +1,9 @@
 import codec
-import ./plain { plain_frame }
+import ./plain { plain_frame, plain_reply, plain_request }
 
 const west = Route { sender: 11, receiver: 1 }
+const east = Route { sender: 12, receiver: 1 }
+const last_cycle: u32 = 0xffff_ffff
 
 test "a frame is the payload and the two CRCs" (route: Route, payload: List<u8>, cycle: u32) {
   var sender = Sender.new(Plan.new([route]), route)
@@ -36,4 +38,79 @@ test "a refusal's text names the route or the cycles at fault" {
   expect sender.seal("proceed", 9) succeeds
   expect sender.seal("stop", 7) fails used
     and "{used}" == "can't seal cycle 7, since cycle 9 has been sealed"
+}
+
+fn west_sender() -> Sender { Sender.new(Plan.new([west, east]), west) }
+
+fn request(count: u32) -> List<u8> { plain_request((11, 1), 7, 3, 10, count) }
+
+fn reply(count: u32) -> List<u8> { plain_reply((11, 1), 7, 3, 10, count) }
+
+test "a request moves the link count up, and never down" {
+  var sender = west_sender()
+  expect sender.reply(request(10), 50)[..] == reply(50)
+  expect sender.link_count(50) == 50
+  expect sender.reply(request(5031), 51)[..] == reply(5031)
+  expect sender.reply(request(10), 52)[..] == reply(5032)
+  expect sender.link_count(53) == 5033
+  expect sender.seal("go", 53) == plain_frame("go", 5033, 11, 1)
+}
+
+test "a cycle of the sender's own count is sealed once, even if the link count moves in it" {
+  var sender = west_sender()
+  expect sender.seal("go", 3) succeeds
+  expect sender.reply(request(5031), 3) succeeds
+  expect sender.seal("go", 3) fails CycleUsed { cycle: 3, last_cycle: 3 }
+}
+
+test "a sender doesn't reply below a count at which it has sealed or replied" {
+  var sender = west_sender()
+  if each(true, false) { _ = sender.seal("go", 20) } else { _ = sender.reply(request(0), 20) }
+  expect sender.reply(request(5000), 19) fails :clock_went_back
+  expect sender.link_count(20) == 20
+  expect sender.reply(request(0), 20)[..] == reply(20)
+}
+
+test "sealing at a lower count doesn't let a sender reply there" {
+  var sender = west_sender()
+  expect sender.reply(request(0), 20) succeeds
+  expect sender.seal("go", 18) == plain_frame("go", 18, 11, 1)
+  expect sender.reply(request(0), 19) fails :clock_went_back
+}
+
+test "past the last cycle of the link count, a sender neither seals nor replies" {
+  var sender = west_sender()
+  expect sender.reply(request(last_cycle - 1), 5)[..] == reply(last_cycle - 1)
+  expect sender.seal("go", 7) fails Refusal.out_of_cycles
+  expect sender.trailer("go", last_cycle) fails Refusal.out_of_cycles
+  expect sender.reply(request(0), 7) fails :out_of_cycles
+  expect sender.link_count(7) == 1 << 32
+  expect sender.seal("go", 6) == plain_frame("go", last_cycle, 11, 1)
+  expect sender.reply(request(0), 6)[..] == reply(last_cycle)
+}
+
+test "a sender says what any other frame is, and is unchanged by it" {
+  var sender = west_sender()
+  others: List<(List<u8>, Refusal)> = [
+    (copy request(5000)[..7], :too_short),
+    (copy request(5000)[..31], :damaged),
+    (plain_request((13, 1), 7, 3, 10, 5000), :damaged),
+    (plain_request((12, 1), 7, 3, 10, 5000), :stray_request(east)),
+    (reply(5000), :stray_reply(west)),
+    (plain_frame(request(5000), 5000, 11, 1), :stray_message(west)),
+    (plain_frame("", 5000, 12, 1), :stray_message(east)),
+  ]
+
+  for (frame, expected) in others {
+    expect sender.reply(frame, 20) fails refusal and refusal == expected
+  }
+
+  expect sender.reply(request(0), 1)[..] == reply(1)
+}
+
+test "a sender doesn't reply on a route whose requests could be another's messages" {
+  rival = Route { sender: 11 ^ 0x4c49_4e4b, receiver: 1 }
+  var sender = Sender.new(Plan.new([west, rival]), west)
+  expect sender.reply(request(5000), 20) fails refusal and refusal == :stray_message(rival)
+  expect sender.seal("go", 20) == plain_frame("go", 20, 11, 1)
 }

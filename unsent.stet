@@ -6,6 +6,7 @@ pub module
 // Nothing that arrives on the wire can crash a station.
 must only panic explicitly
 
+import ./exchange
 import ./plan
 import ./receiver
 import ./sender
@@ -17,6 +18,7 @@ pub type NotInPlan = plan.NotInPlan
 
 pub type Sender = sender.Sender
 pub type CycleUsed = sender.CycleUsed
+pub type Refusal = exchange.Refusal
 
 pub type Receiver = receiver.Receiver
 pub type Timing = receiver.Timing
