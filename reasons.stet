@@ -17,8 +17,9 @@ spec fn Receiver.is_true_of(self, rejection: Rejection, frame: [u8], now: u32) -
       @plan.has(route) and fits(frame, route) and route.receiver != @route.receiver
     :stray_request(route) => is_frame_of(frame, @plan, :request, route)
     :stray_reply(route) => is_frame_of(frame, @plan, :reply, route)
-    :stale(cycle) => sealed_in == some(cycle) and cycle < now - @timing.max_age
-    :early(cycle) => sealed_in == some(cycle) and cycle > now + @timing.max_lead
+    :unasked | :late | :out_of_step(_) => false  // Only a SteppedReceiver gives these.
+    :stale(cycle) => sealed_in == some(cycle) and cycle < now + @shift - @timing.max_age
+    :early(cycle) => sealed_in == some(cycle) and cycle > now + @shift + @timing.max_lead
     :before_start(cycle) => sealed_in == some(cycle) and cycle <= @start_cycle
     :repeated(cycle) => sealed_in == some(cycle) and @history.has(cycle)
     :out_of_order(cycle) => sealed_in == some(cycle)

@@ -1,8 +1,10 @@
 // The receiving end of a route.
-part laws, reasons
+part laws, reasons, stepped
 
 import ./checks { Residue, checks_size, cycle_of, senders_differ }
-import ./exchange { identify, is_foreign_to, is_frame_of }
+import ./exchange {
+  Contents, Refusal, exchange_size, identify, is_foreign_to, is_frame_of, rival_of,
+}
 import ./plan { NotInPlan, Plan, Route, residue_of }
 import ./sender { Sender }
 
@@ -29,6 +31,9 @@ pub type Rejection =
   | wrong_receiver(Route)
   | stray_request(Route)
   | stray_reply(Route)
+  | unasked
+  | late
+  | out_of_step(u32)
   | stale(u32)
   | early(u32)
   | before_start(u32)
@@ -45,6 +50,9 @@ Rejection is Shown {
       :wrong_receiver(route) => "misrouted: it's from station {route.sender} to {route.receiver}"
       :stray_request(route) => "not for this end: it's a request on {route}"
       :stray_reply(route) => "not for this end: it's a reply on {route}"
+      :unasked => "unasked: it's a reply to no request that still stands"
+      :late => "late: it's a reply to a request that's too old"
+      :out_of_step(cycle) => "out of step: there's no telling how old cycle {cycle} is"
       :stale(cycle) => "stale: it was sealed in cycle {cycle}"
       :early(cycle) => "early: it was sealed for cycle {cycle}"
       :before_start(cycle) => "cycle {cycle} may have been delivered before this receiver started"
@@ -68,6 +76,8 @@ pub unique type Receiver {
   timing: Timing,
   // The latest cycle that the caller has given as `now`.
   clock: u32,
+  // How far the link count is ahead of the caller's own. Only a SteppedReceiver moves it from 0.
+  shift: u32,
   // Cycles up to this one may have been accepted by an earlier receiver for the route.
   start_cycle: Int,
   // Only a later cycle than this can be accepted.
@@ -82,7 +92,7 @@ pub unique type Receiver {
   pub readonly deadline: Int,
 } where delivered.size.is_power_of_two()
   claim @residue == residue_of(@route) and @plan.has(@route)
-  claim @start_cycle <= @newest_cycle <= max(@start_cycle, @clock + @timing.max_lead)
+  claim @start_cycle <= @newest_cycle <= max(@start_cycle, @clock + @shift + @timing.max_lead)
   claim every cycle in @history { @start_cycle < cycle <= @newest_cycle }
   claim @newest_cycle == if @history.last() is some(last) { Int(last) } else { @start_cycle }
 
@@ -111,7 +121,10 @@ pub fn Receiver.new(plan: Plan, route: Route, timing: Timing, now: u32, saved: S
     identical(result.plan, plan) and result.route == route and result.timing == timing
   }
 
-  claim if succeeds { result.clock == now and result.is_silent() }
+  claim if succeeds {
+    result.clock == now and result.shift == 0 and result.is_silent()
+  }
+
   claim if succeeds {
     result.newest_cycle == result.start_cycle and result.history.is_empty()
   }
@@ -139,6 +152,7 @@ pub fn Receiver.new(plan: Plan, route: Route, timing: Timing, now: u32, saved: S
     residue: residue_of(route),
     timing,
     clock: now,
+    shift: 0,
     start_cycle,
     newest_cycle: start_cycle,
     delivered: List.filled(slots, none),
@@ -157,7 +171,7 @@ pub fn Receiver.receive(edit self, frame: [u8], now: u32) -> Delivery fails Reje
     == (now >= old @clock
       and sealed_in is some(cycle)
       and cycle > old @newest_cycle
-      and now - @timing.max_age <= cycle <= now + @timing.max_lead)
+      and now + @shift - @timing.max_age <= cycle <= now + @shift + @timing.max_lead)
   claim if succeeds {
     sealed_in == some(result.cycle) and result.payload == frame[..frame.size - 8]
   }
@@ -179,25 +193,41 @@ pub fn Receiver.receive(edit self, frame: [u8], now: u32) -> Delivery fails Reje
       and @deadline == if now < old @clock { 0 } else { old @deadline }
   }
 
-  claim @clock == max(old @clock, now) and @start_cycle == old @start_cycle
+  claim @clock == max(old @clock, now) and @start_cycle == old @start_cycle and @shift == old @shift
   claim identical(@plan, old @plan) and @route == old @route and @timing == old @timing
   claim never allocates
   claim never panics
 
   @observe(now)
+  message = @read_message(frame, now)
+  @accept(message.cycle)
+  message
+}
+
+// Returns what a frame holds, if it's an intact message of this route, however old.
+inline fn Receiver.read_message(self, frame: [u8], now: u32) -> Delivery fails Rejection {
+  from frame
+
   if now < @clock { fail :clock_went_back }
   if frame.size < checks_size { fail :too_short }
   payload = frame[..frame.size - checks_size]
   residue = Residue.of_frame(payload, frame.load_le64(payload.size))
   cycle = residue.cycle_on(@residue) else fail @explain_mismatch(frame.size, residue)
+  Delivery { cycle, payload }
+}
+
+// Records the delivery of an intact message of this route, or fails if it isn't fresh.
+inline fn Receiver.accept(edit self, cycle: u32) fails Rejection {
   if @objection_to(cycle) is some(rejection) { fail rejection }
 
   @delivered[@slot_of(cycle)] = cycle
   @newest_cycle = cycle
   @history = proof_only(@history + [cycle])
-  @deadline = Int(now) + @timing.max_silence + 1
-  Delivery { cycle, payload }
+  @deadline = Int(@clock) + @timing.max_silence + 1
 }
+
+// Returns the link count when the caller's own is `now`. The window follows it.
+pub fn Receiver.link_count(self, now: u32) -> Int { Int(now) + @shift }
 
 // Returns the link's state in cycle `now`. It records `now`, so that a count that goes backward or
 // wraps around can't bring a silent link back to life.
@@ -230,7 +260,7 @@ fn Receiver.explain_mismatch(self, size: Size, residue: Residue) -> Rejection {
 
 // Returns what's wrong with an intact message of this route, if it isn't fresh.
 fn Receiver.objection_to(self, cycle: u32) -> Rejection? {
-  age = Int(@clock) - cycle
+  age = @link_count(@clock) - cycle
   if age > @timing.max_age { return :stale(cycle) }
   if -age > @timing.max_lead { return :early(cycle) }
   if cycle > @newest_cycle { return none }

@@ -241,6 +241,9 @@ test text_of {
   :wrong_receiver(west_to_yard) => "misrouted: it's from station 11 to 2"
   :stray_request(east)          => "not for this end: it's a request on route 12 to 1"
   :stray_reply(east)            => "not for this end: it's a reply on route 12 to 1"
+  :unasked                      => "unasked: it's a reply to no request that still stands"
+  :late                         => "late: it's a reply to a request that's too old"
+  :out_of_step(7)               => "out of step: there's no telling how old cycle 7 is"
   :stale(7)                     => "stale: it was sealed in cycle 7"
   :early(7)                     => "early: it was sealed for cycle 7"
   :before_start(7)              => "cycle 7 may have been delivered before this receiver started"

@@ -21,6 +21,8 @@ pub type CycleUsed = sender.CycleUsed
 pub type Refusal = exchange.Refusal
 
 pub type Receiver = receiver.Receiver
+pub type SteppedReceiver = receiver.SteppedReceiver
+pub type NoExchange = receiver.NoExchange
 pub type Timing = receiver.Timing
 pub type Saved = receiver.Saved
 pub type Delivery = receiver.Delivery

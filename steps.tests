@@ -1,0 +1,170 @@
+// The exchange, one case at a time. Each time is by the own count of the end that acts.
+import ./plain { plain_frame }
+import ./unsent {
+  NoExchange, NotInPlan, Plan, Receiver, Route, Saved, Sender, SteppedReceiver, Timing,
+}
+
+const west = Route { sender: 11, receiver: 1 }
+const east = Route { sender: 12, receiver: 1 }
+const back = Route { sender: 1, receiver: 11 }
+const timing = Timing { max_age: 4, max_lead: 1, max_silence: 3 }
+const last_cycle: u32 = 0xffff_ffff
+
+fn plan() -> Plan { Plan.new([west, east, back]) }
+
+fn started(
+  saved: Saved = :nothing,
+  start_number: u64 = 7,
+  step_life: u32 = 100,
+) -> SteppedReceiver {
+  SteppedReceiver.new(plan(), west, timing, 0, saved, step_life, start_number)
+}
+
+// The link count that a request or a reply carries.
+fn count_in(frame: [u8]) -> u32 { frame.load_le32(20) }
+
+type Link { sender: Sender, receiver: SteppedReceiver, first_reply: [u8; 32] }
+
+// Runs case 1, which most of the others follow.
+fn after_first_exchange() -> Link {
+  var sender = Sender.new(plan(), west), receiver = started()
+  expect receiver.receive(sender.seal("go", 5001), 2) fails :out_of_step(5001)
+  first_reply = sender.reply(receiver.ask(10), 5011)
+  expect count_in(first_reply) == 5011
+  expect receiver.receive(first_reply, 12) is none
+  expect receiver.link_count(12) == 5013
+  expect receiver.state(12) is :restrictive and receiver.deadline() == 0
+  expect receiver.receive(sender.seal("go", 5011), 12) fails :before_start(5011)
+  frame = sender.seal("go", 5012)
+  expect receiver.receive(frame, 13) is some(got) and got.cycle == 5012 and got.payload == "go"
+  expect receiver.deadline() == 17
+  Link { sender, receiver, first_reply }
+}
+
+// Case 2.
+fn Link.reboot_sender(edit self) {
+  @sender = Sender.new(plan(), west)
+  expect @receiver.receive(@sender.seal("go", 1), 30) fails :stale(1)
+  request = @receiver.ask(30)
+  expect count_in(request) == 5031 and count_in(@sender.reply(request, 3)) == 5031
+  expect @receiver.receive(@sender.seal("go", 4), 33)?.cycle == 5032
+}
+
+test "case 1: one exchange brings a receiver up to its sender's count" {
+  _ = after_first_exchange()
+}
+
+test "case 2: a request brings a rebooted sender back, even if the reply is lost" {
+  var link = after_first_exchange()
+  link.reboot_sender()
+}
+
+test "case 3: a restarted receiver brings its sender up to the saved cycle" {
+  var link = after_first_exchange()
+  link.reboot_sender()
+  var receiver = started(:cycle(6000), start_number: 8)
+  request = receiver.ask(10)
+  expect count_in(request) == 6010
+  expect receiver.receive(link.first_reply, 11) fails :unasked
+  reply = link.sender.reply(request, 21)
+  expect count_in(reply) == 6010
+  expect receiver.receive(reply, 12) is none and receiver.link_count(12) == 6012
+  expect receiver.receive(link.sender.seal("go", 22), 13)?.cycle == 6011
+  expect receiver.receive(plain_frame("go", 5032, 11, 1), 13) fails :stale(5032)
+}
+
+test "case 4: a reply to any request is accepted, unless it's late" {
+  var sender = Sender.new(plan(), west), receiver = started()
+  first = sender.reply(receiver.ask(10), 5011)
+  second = sender.reply(receiver.ask(11), 5012)
+  _ = sender.reply(receiver.ask(12), 5013)
+  expect receiver.receive(first, 15) fails :late
+  expect receiver.last_in_step is none and receiver.link_count(15) == 15
+  expect receiver.receive(sender.seal("go", 5014), 15) fails :out_of_step(5014)
+  for _ in 0..2 {
+    expect receiver.receive(second, 15) is none
+    expect receiver.link_count(15) == 5016 and receiver.last_in_step == 111
+    expect receiver.deadline() == 0
+  }
+}
+
+test "case 5: the step runs out, and neither that nor a reply moves the deadline" {
+  var link = after_first_exchange()
+  expect link.receiver.receive(link.sender.seal("go", 5109), 110)?.cycle == 5109
+  expect link.receiver.deadline() == 114
+  expect link.receiver.receive(link.sender.seal("go", 5110), 111) fails :out_of_step(5110)
+  expect link.receiver.deadline() == 114
+  reply = link.sender.reply(link.receiver.ask(111), 5112)
+  expect link.receiver.deadline() == 114
+  expect link.receiver.receive(reply, 113) is none and link.receiver.last_in_step == 211
+  expect link.receiver.deadline() == 114
+  expect link.receiver.state(113) is :live and link.receiver.state(114) is :restrictive
+}
+
+test "case 6: a count that goes back ends the step, and its requests" {
+  var link = after_first_exchange()
+  reply = link.sender.reply(link.receiver.ask(20), 5021)
+  expect link.receiver.ask(19) fails :clock_went_back
+  expect link.receiver.receive(reply, 22) fails :unasked
+  expect link.receiver.receive(link.sender.seal("go", 5021), 22) fails :out_of_step(5021)
+  request = link.receiver.ask(22)
+  expect link.sender.reply(request, 5020) fails :clock_went_back
+  expect link.receiver.receive(link.sender.reply(request, 5023), 24) is none
+  expect link.receiver.receive(link.sender.seal("go", 5024), 25)?.cycle == 5024
+}
+
+test "case 6: a receiver can't ask past the last cycle" {
+  var receiver = started(:cycle(last_cycle))
+  expect count_in(receiver.ask(0)) == last_cycle
+  expect receiver.ask(1) fails :out_of_cycles
+}
+
+test "case 7: each end says what a frame is, if it's for another" {
+  var link = after_first_exchange()
+  var ordinary = Receiver.new(plan(), back, timing, 0, :nothing)
+  var east_sender = Sender.new(plan(), east), back_sender = Sender.new(plan(), back)
+  request = link.receiver.ask(14)
+  expect ordinary.receive(request, 14) fails :stray_request(route) and route == west
+  expect east_sender.reply(request, 14) fails :stray_request(route) and route == west
+  expect link.receiver.receive(request, 14) fails :stray_request(route) and route == west
+
+  var east_receiver = SteppedReceiver.new(plan(), east, timing, 0, :nothing, 100, 7)
+  east_reply = east_sender.reply(east_receiver.ask(14), 9000)
+  expect link.receiver.receive(east_reply, 14) fails :stray_reply(route) and route == east
+  expect link.sender.reply(back_sender.seal("go", 9000), 5015) fails :stray_message(route)
+    and route == back
+
+  expect ordinary.link_count(0) == 0 and east_sender.link_count(0) == 0
+  expect link.sender.link_count(0) == 0 and link.receiver.link_count(0) == 5001
+}
+
+test "case 7: a flipped bit is damage, and a reply can be a payload" {
+  var link = after_first_exchange()
+  request = link.receiver.ask(14)
+  reply = link.sender.reply(request, 5015)
+  intact = each(reply, request)
+  for bit in 0..256 {
+    var flipped = copy intact
+    flipped[bit / 8] ^= u8(1) << (bit % 8)
+    expect link.receiver.receive(flipped, 16) fails :damaged
+    expect link.sender.reply(flipped, 5015) fails :damaged
+  }
+
+  frame = link.sender.seal(reply, 5015)
+  expect link.receiver.receive(frame, 16)?.payload == reply[..]
+  expect link.receiver.last_in_step == 110
+}
+
+test "a route whose exchange could be confused can only have an ordinary receiver" {
+  rival = Route { sender: 11 ^ 0x4c49_4e4b, receiver: 1 }
+  crowded = Plan.new([west, east, rival])
+  expect SteppedReceiver.new(crowded, west, timing, 0, :nothing, 100, 7) fails NoExchange(refusal)
+    and "{refusal}"
+      == "an exchange on route 11 to 1 could be confused with messages on {rival}: renumber a station"
+
+  expect SteppedReceiver.new(crowded, rival, timing, 0, :nothing, 100, 7) fails NoExchange { .. }
+  expect SteppedReceiver.new(crowded, back, timing, 0, :nothing, 100, 7) fails NotInPlan { .. }
+  expect SteppedReceiver.new(crowded, east, timing, 0, :nothing, 100, 7) succeeds
+  var ordinary = Receiver.new(crowded, west, timing, 0, :nothing)
+  expect ordinary.receive(plain_frame("go", 5, 11, 1), 5).cycle == 5
+}
