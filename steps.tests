@@ -168,3 +168,104 @@ test "a route whose exchange could be confused can only have an ordinary receive
   var ordinary = Receiver.new(crowded, west, timing, 0, :nothing)
   expect ordinary.receive(plain_frame("go", 5, 11, 1), 5).cycle == 5
 }
+
+test "a request made again in the same cycle, after the count went back, is told from the first" {
+  var link = after_first_exchange()
+  before = link.sender.reply(link.receiver.ask(20), 5021)
+  match each("ask", "receive", "state") {
+    "ask" => expect link.receiver.ask(19) fails :clock_went_back
+    "receive" => expect link.receiver.receive(before, 19) fails :clock_went_back
+    else => expect link.receiver.state(19) is :restrictive
+  }
+
+  expect link.receiver.last_in_step is none and link.receiver.deadline() == 0
+  after = link.sender.reply(link.receiver.ask(20), 5021)
+  expect link.receiver.receive(before, 20) fails :unasked
+  expect link.receiver.receive(after, 20) is none and link.receiver.last_in_step == 120
+  expect link.receiver.receive(before, 99) fails :unasked
+}
+
+test "only the first reply bars cycles, and an older one doesn't shorten the step" {
+  var link = after_first_exchange()
+  overtaken = link.sender.seal("go", 5014)
+  older = link.sender.reply(link.receiver.ask(14), 5015)
+  newer = link.sender.reply(link.receiver.ask(15), 5016)
+  expect link.receiver.receive(newer, 16) is none and link.receiver.receive(older, 16) is none
+  expect link.receiver.last_in_step == 115
+  expect link.receiver.receive(overtaken, 16)?.cycle == 5014
+}
+
+test "max_lead bars nothing in a stepped receiver" {
+  var sender = Sender.new(plan(), west), receiver = started()
+  expect receiver.receive(sender.reply(receiver.ask(0), 0), 0) is none
+  expect receiver.receive(sender.seal("go", 0), 0) fails :before_start(0)
+  expect receiver.receive(sender.seal("go", 1), 0)?.cycle == 1
+}
+
+test "a reply that outlasts the step life moves the count, but isn't a step" {
+  var sender = Sender.new(plan(), west), receiver = started(step_life: 1)
+  expect receiver.receive(sender.reply(receiver.ask(10), 5011), 12) is none
+  expect receiver.link_count(12) == 5013 and receiver.last_in_step == 11
+  expect receiver.receive(sender.seal("go", 5012), 12) fails :out_of_step(5012)
+}
+
+test "a start number that's used twice doesn't let a message in again" {
+  var link = after_first_exchange()
+  var receiver = started(:cycle(5012), start_number: 7)
+  _ = receiver.ask(10)
+  expect receiver.receive(link.first_reply, 12) fails :unasked
+  expect receiver.receive(plain_frame("go", 5012, 11, 1), 12) fails :out_of_step(5012)
+}
+
+test "nor does it let in a reply to a request that's still to come" {
+  var link = after_first_exchange()
+  var receiver = started(start_number: 7)
+  now = u32(each(9, 10))
+  if now == 9 { _ = receiver.ask(9) }
+  expect receiver.receive(link.first_reply, now) fails :unasked
+}
+
+test "a reply can take the link count past the last cycle, which is still delivered" {
+  var sender = Sender.new(plan(), west), receiver = started(step_life: last_cycle)
+  expect receiver.receive(sender.reply(receiver.ask(10), last_cycle - 1), 13) is none
+  expect receiver.link_count(13) == Int(last_cycle) + 2
+  expect receiver.last_in_step == Int(last_cycle) + 10
+  expect receiver.ask(13) fails :out_of_cycles
+  expect receiver.receive(plain_frame("go", 1, 11, 1), 13) fails :stale(1)
+  expect receiver.receive(sender.seal("go", last_cycle), 13)?.cycle == last_cycle
+}
+
+test "case 8: nothing is lost over 100,000 cycles, though the sender's count drifts" {
+  drift = each(1, -1)
+  var sender = Sender.new(plan(), west), receiver = started()
+  var to_sender = List<List<u8>>(), to_receiver = List<(List<u8>, Int)>()
+  var previous = u32(0), first_count: u32? = none, delivered = 0
+  for now in u32(0)..100_000 {
+    count = u32(5000 + Int(now) + drift * (Int(now) / 10_000))
+    for (frame, cycle) in replace(edit to_receiver, []) {
+      if frame.size == 32 {
+        expect receiver.receive(frame, now) is none
+        if first_count is none { first_count = count_in(frame) }
+      } else if first_count is some(first) and cycle > first {
+        expect receiver.receive(frame, now) is some(delivery) and delivery.cycle == cycle
+        delivered += 1
+      } else {
+        expect receiver.receive(frame, now) fails
+      }
+    }
+
+    for frame in replace(edit to_sender, []) {
+      to_receiver.push((copy sender.reply(frame, count)[..], 0))
+    }
+
+    if count != previous {
+      to_receiver.push((sender.seal("go", count), sender.link_count(count)))
+    }
+
+    previous = count
+    if now % 50 == 0 { to_sender.push(copy receiver.ask(now)[..]) }
+  }
+
+  // Two are barred, the last is still on its way, and a slow count stands still nine times.
+  expect delivered == 100_000 - 3 - if drift < 0 { 9 } else { 0 }
+}
