@@ -269,3 +269,15 @@ test "case 8: nothing is lost over 100,000 cycles, though the sender's count dri
   // Two are barred, the last is still on its way, and a slow count stands still nine times.
   expect delivered == 100_000 - 3 - if drift < 0 { 9 } else { 0 }
 }
+
+test "a request's trip and a message's trip share max_age, and the reply's doesn't count" {
+  trip = u32(each(0..=4))
+  var sender = Sender.new(plan(), west), receiver = started()
+  expect receiver.receive(sender.reply(receiver.ask(10), 5010 + trip), 14) is none
+  expect receiver.receive(sender.seal("go", 5020), 24 - trip)?.cycle == 5020
+  expect receiver.receive(sender.seal("go", 5030), 35 - trip) fails :stale(5030)
+
+  // A quicker exchange gives the slack back.
+  expect receiver.receive(sender.reply(receiver.ask(40), 5040), 40) is none
+  expect receiver.receive(sender.seal("go", 5050), 54)?.cycle == 5050 + trip
+}
