@@ -71,6 +71,15 @@ pub fn Residue.with_sender_flipped(self, bits: u32) -> Residue {
   Residue { bits: @bits ^ (u64(bits) << 32) }
 }
 
+pub proof fn flipping_the_sender(sender: u32, receiver: u32, bits: u32, left: Residue) {
+  spec route = Residue.of_route(sender, receiver)
+  spec flipped = Residue.of_route(sender ^ bits, receiver)
+  claim left.with_sender_flipped(bits).cycle_on(route) == left.cycle_on(flipped)
+
+  prove flipped.bits == route.bits ^ (u64(bits) << 32)
+  prove left.with_sender_flipped(bits).bits ^ route.bits == left.bits ^ flipped.bits
+}
+
 // Returns the cycle in which the route would leave this residue, or none if it never would.
 pub fn Residue.cycle_on(self, route: Residue) -> u32? {
   claim (result is not none) == (@signature() == route.signature()) by bits
@@ -93,6 +102,11 @@ pub inline fn checks_for(payload: [u8], route: Residue, cycle: u32) -> u64 {
 
 proof fn checks_give_back(remainder: u64) {
   claim checks_to_remainder.apply(remainder_to_checks.apply(remainder)) == remainder by bits
+}
+
+pub spec fn Residue.is_left_by(self, frame: [u8]) -> Bool {
+  frame.size >= 8
+    and self == Residue.of_frame(frame[..frame.size - 8], frame.load_le64(frame.size - 8))
 }
 
 // The cycle for which a frame's checks fit the route, if there is one.

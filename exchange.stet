@@ -4,7 +4,7 @@
 // apart. A request or a reply is therefore sealed like a message from the route's twin, whose
 // sender has some bits flipped. Its kind takes the cycle's place, and every number that varies is
 // in its payload, so that all 64 bits of the checks guard it.
-import ./checks { Residue, checks_for, cycle_of }
+import ./checks { Residue, checks_for, cycle_of, flipping_the_sender }
 import ./plan { Plan, Route, residue_of }
 
 pub const exchange_size = 32
@@ -128,11 +128,32 @@ pub fn rival_of(plan: Plan, route: Route) -> Route? {
   plan.route_that_left(residue_of(twin_of(route)))
 }
 
-// Returns the kind and the route of a frame that has this size and residue, or none if it's no
-// frame of the plan. A message comes first, which keeps a route that has a rival from exchanging.
-pub fn identify(plan: Plan, size: Size, residue: Residue) -> (Kind, Route)? {
+// Returns the kind and the route of a frame that left this residue, or none if it's no frame of the
+// plan. A message comes first, which keeps a route that has a rival from exchanging.
+pub fn identify(plan: Plan, frame: [u8], residue: Residue) -> (Kind, Route)? {
+  proved require residue.is_left_by(frame)
+  claim if result is some((kind, route)) {
+    is_frame_of(frame, plan, kind, route)
+  } else {
+    is_foreign_to(frame, plan)
+  }
+
+  // No frame of the plan is taken for another kind, or for another route's.
+  claim every kind: Kind {
+    every route: Route {
+      if is_frame_of(frame, plan, kind, route) { result == some((kind, route)) }
+    }
+  }
+
+  prove every route: Route {
+    residue.with_sender_flipped(twin_bits).cycle_on(residue_of(route))
+      == residue.cycle_on(residue_of(twin_of(route)))
+  } by {
+    flipping_the_sender(route.sender, route.receiver, twin_bits, residue)
+  }
+
   if plan.route_that_left(residue) is some(route) { return (:message, route) }
-  if size != exchange_size { return none }
+  if frame.size != exchange_size { return none }
   of_twin = residue.with_sender_flipped(twin_bits)
   route = try plan.route_that_left(of_twin)
   code = of_twin.cycle_on(residue_of(route))

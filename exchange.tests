@@ -7,7 +7,7 @@ const east = Route { sender: 12, receiver: 1 }
 
 fn kind_of(plan: Plan, frame: [u8]) -> (Kind, Route)? {
   payload = frame[..frame.size - 8]
-  identify(plan, frame.size, Residue.of_frame(payload, frame.load_le64(payload.size)))
+  identify(plan, frame, Residue.of_frame(payload, frame.load_le64(payload.size)))
 }
 
 test "requests and replies are as README.md gives them, and read back" (

@@ -14,8 +14,9 @@ pub fn sealed_message_is_judged_truly(
   claim succeeds and result
 
   timing = receiver.timing
+  link_count = Int(now) + receiver.shift
   is_fresh = cycle > receiver.newest_cycle
-    and Int(now) - timing.max_age <= cycle <= Int(now) + timing.max_lead
+    and link_count - timing.max_age <= cycle <= link_count + timing.max_lead
   own = receiver.route
 
   var sender = Sender.new(receiver.plan, route)
@@ -216,7 +217,7 @@ pub fn replay_is_rejected(
 
   cycle = (receiver.receive(frame, now) catch _ { return true }).cycle
   spec residue = receiver.residue
-  window_end = Int(now) + receiver.timing.max_lead
+  window_end = Int(now) + receiver.shift + receiver.timing.max_lead
   if restart is some((at, timing, saved))
       and (saved.covers(cycle) or Int(at) + timing.max_lead >= window_end) {
     receiver = Receiver.new(plan, receiver.route, timing, at, saved) catch _ { return true }

@@ -212,7 +212,7 @@ inline fn Receiver.read_message(self, frame: [u8], now: u32) -> Delivery fails R
   if frame.size < checks_size { fail :too_short }
   payload = frame[..frame.size - checks_size]
   residue = Residue.of_frame(payload, frame.load_le64(payload.size))
-  cycle = residue.cycle_on(@residue) else fail @explain_mismatch(frame.size, residue)
+  cycle = residue.cycle_on(@residue) else fail @explain_mismatch(frame, residue)
   Delivery { cycle, payload }
 }
 
@@ -248,8 +248,10 @@ fn Receiver.observe(edit self, now: u32) {
   if now < @clock { @deadline = 0 } else { @clock = now }
 }
 
-fn Receiver.explain_mismatch(self, size: Size, residue: Residue) -> Rejection {
-  (kind, other) = identify(@plan, size, residue) else return :damaged
+fn Receiver.explain_mismatch(self, frame: [u8], residue: Residue) -> Rejection {
+  proved require residue.is_left_by(frame)
+
+  (kind, other) = identify(@plan, frame, residue) else return :damaged
   match kind {
     :message if other.receiver == @route.receiver => :wrong_sender(other)
     :message => :wrong_receiver(other)

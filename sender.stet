@@ -142,7 +142,7 @@ fn Sender.read_request(self, frame: [u8]) -> Contents fails Refusal {
   if frame.size < checks_size { fail :too_short }
   payload = frame[..frame.size - checks_size]
   residue = Residue.of_frame(payload, frame.load_le64(payload.size))
-  (kind, route) = identify(@plan, frame.size, residue) else fail :damaged
+  (kind, route) = identify(@plan, frame, residue) else fail :damaged
   match kind {
     :request if route == @route => Contents.of(frame)
     :request => fail :stray_request(route)

@@ -24,6 +24,13 @@ pub unique type SteppedReceiver {
   // reply, and after the count goes back.
   pub readonly last_in_step: Int?,
 }
+  claim 0 <= @first_standing <= @requests
+  claim rival_of(@receiver.plan, @receiver.route) is none
+  claim @first_count <= @receiver.start_cycle
+  claim @has_had_reply
+    or (@last_in_step is none
+      and @receiver.history.is_empty()
+      and @receiver.start_cycle == @first_count)
 
 // Makes a receiver that starts out restrictive and out of step. A reply keeps it in step until
 // `step_life` cycles after its request. No earlier start on the route may have had `start_number`.
