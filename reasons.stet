@@ -29,3 +29,28 @@ spec fn Receiver.is_true_of(self, rejection: Rejection, frame: [u8], now: u32) -
 }
 
 spec fn fits(frame: [u8], route: Route) -> Bool { cycle_of(frame, residue_of(route)) is not none }
+
+spec fn SteppedReceiver.is_true_of(self, rejection: Rejection, frame: [u8], now: u32) -> Bool {
+  is_own_reply = is_frame_of(frame, @receiver.plan, :reply, @receiver.route)
+  is_in_step = @last_in_step is some(last) and now <= last
+  match rejection {
+    :unasked => is_own_reply and not @is_answered_by(frame, now)
+    :late =>
+      @is_answered_by(frame, now) and now - Contents.of(frame).asked_at > @receiver.timing.max_age
+    :out_of_step(cycle) =>
+      cycle_of(frame, residue_of(@receiver.route)) == some(cycle) and not is_in_step
+    :stale(_) | :early(_) | :before_start(_) | :repeated(_) | :out_of_order(_) =>
+      is_in_step and @receiver.is_true_of(rejection, frame, now)
+    else => @receiver.is_true_of(rejection, frame, now)
+  }
+}
+
+// Whether the frame could be a reply to a request of this start, since the count last went back.
+spec fn SteppedReceiver.is_answered_by(self, frame: [u8], now: u32) -> Bool {
+  if not is_frame_of(frame, @receiver.plan, :reply, @receiver.route) { return false }
+  reply = Contents.of(frame)
+  reply.start_number == @start_number
+    and @first_standing <= reply.serial < @requests
+    and reply.asked_at <= now
+    and reply.link_count >= @first_count
+}

@@ -43,6 +43,25 @@ pub fn SteppedReceiver.new(
   step_life: u32,
   start_number: u64,
 ) -> SteppedReceiver fails NotInPlan | NoExchange {
+  claim succeeds == (plan.has(route) and rival_of(plan, route) is none)
+  claim if succeeds {
+    identical(result.receiver.plan, plan)
+      and result.receiver.route == route
+      and result.receiver.timing == timing
+      and result.receiver.clock == now
+      and result.step_life == step_life
+      and result.start_number == start_number
+  }
+
+  claim if succeeds {
+    result.link_count(now) == result.first_count
+      and result.first_count == if saved is :cycle(cycle) and cycle > now { cycle } else { now }
+  }
+
+  claim if succeeds {
+    result.requests == 0 and not result.has_had_reply and result.deadline() == 0
+  }
+
   var receiver = Receiver.new(plan, route, timing, now, saved)
   if rival_of(plan, route) is some(rival) { fail NoExchange { route, rival } }
   first_count = match saved {
@@ -66,6 +85,26 @@ pub fn SteppedReceiver.new(
 
 // Returns a request to send to the route's sender. Earlier ones still stand.
 pub fn SteppedReceiver.ask(edit self, now: u32) -> [u8; exchange_size] fails Refusal {
+  claim if now < old @receiver.clock {
+    fails :clock_went_back
+  } else if old @link_count(now) > 0xffff_ffff {
+    fails :out_of_cycles
+  } else {
+    succeeds
+  }
+
+  claim if succeeds {
+    is_frame_of(result, @receiver.plan, :request, @receiver.route)
+      and Contents.of(result).link_count == @link_count(now)
+      and Contents.of(result).asked_at == now
+      and Contents.of(result).start_number == @start_number
+      and Contents.of(result).serial == old @requests
+  }
+
+  claim @requests == old @requests + if succeeds { 1 } else { 0 }
+  claim @follows(old self, now) and @has_only_observed(old self, now)
+  claim never allocates
+
   @observe(now)
   if now < @receiver.clock { fail :clock_went_back }
   link_count = u32.of(@link_count(now)) else fail :out_of_cycles
@@ -79,6 +118,49 @@ pub fn SteppedReceiver.ask(edit self, now: u32) -> [u8; exchange_size] fails Ref
 // a reply that it accepts, or fails with the reason that the frame can't be used.
 pub fn SteppedReceiver.receive(edit self, frame: [u8], now: u32) -> Delivery? fails Rejection {
   from frame
+
+  spec before = old self
+  spec went_back = now < before.receiver.clock
+  spec timing = before.receiver.timing
+
+  // It delivers exactly the messages that come in step, for a new cycle in the window.
+  spec sealed_in = cycle_of(frame, before.receiver.residue)
+  claim (succeeds and result is not none)
+    == (not went_back
+      and before.last_in_step is some(last)
+      and now <= last
+      and sealed_in is some(cycle)
+      and cycle > before.receiver.newest_cycle
+      and before.link_count(now) - timing.max_age
+        <= cycle
+        <= before.link_count(now) + timing.max_lead)
+
+  claim if succeeds and result is some(delivery) {
+    sealed_in == some(delivery.cycle)
+      and delivery.payload == frame[..frame.size - 8]
+      and @receiver.history == before.receiver.history + [delivery.cycle]
+      and @deadline() == now + timing.max_silence + 1
+      and @receiver.shift == before.receiver.shift
+      and @receiver.start_cycle == before.receiver.start_cycle
+      and @last_in_step == before.last_in_step
+  }
+
+  // It accepts exactly the replies to requests that stand, and are at most max_age cycles old.
+  claim (succeeds and result is none)
+    == (not went_back
+      and before.is_answered_by(frame, now)
+      and now - Contents.of(frame).asked_at <= timing.max_age)
+
+  claim if succeeds and result is none { @has_taken_reply(before, Contents.of(frame), now) }
+
+  // The reason that it gives is true, and a rejection changes no more than `state` would.
+  claim if went_back { fails :clock_went_back }
+  claim if fails rejection { before.is_true_of(rejection, frame, now) }
+  claim if fails { @has_only_observed(before, now) }
+
+  claim @follows(before, now) and @requests == before.requests
+  claim never allocates
+  claim never panics
 
   @observe(now)
   message = @receiver.read_message(frame, now) catch rejection {
@@ -95,6 +177,11 @@ pub fn SteppedReceiver.receive(edit self, frame: [u8], now: u32) -> Delivery? fa
 
 // These three are as they are for a Receiver.
 pub fn SteppedReceiver.state(edit self, now: u32) -> State {
+  claim (result is :live) == (now < @deadline())
+  claim @follows(old self, now) and @has_only_observed(old self, now) and @requests == old @requests
+  claim never allocates
+  claim never panics
+
   @observe(now)
   @receiver.state(now)
 }
@@ -144,4 +231,47 @@ fn Receiver.bar_up_to(edit self, cycle: u32) {
 
   @start_cycle = cycle
   @newest_cycle = cycle
+}
+
+// What every call in cycle `now` does, and leaves alone.
+spec fn SteppedReceiver.follows(self, before: SteppedReceiver, now: u32) -> Bool {
+  went_back = now < before.receiver.clock
+  @receiver.clock == max(before.receiver.clock, now)
+    and @first_standing == (if went_back { before.requests } else { before.first_standing })
+    and identical(@receiver.plan, before.receiver.plan)
+    and @receiver.route == before.receiver.route
+    and @receiver.timing == before.receiver.timing
+    and @step_life == before.step_life
+    and @start_number == before.start_number
+    and @first_count == before.first_count
+}
+
+// What's so after a call that takes neither a message nor a reply.
+spec fn SteppedReceiver.has_only_observed(self, before: SteppedReceiver, now: u32) -> Bool {
+  went_back = now < before.receiver.clock
+  @receiver.deadline == (if went_back { 0 } else { before.receiver.deadline })
+    and @last_in_step == (if went_back { none } else { before.last_in_step })
+    and @has_had_reply == before.has_had_reply
+    and @receiver.shift == before.receiver.shift
+    and @receiver.start_cycle == before.receiver.start_cycle
+    and @receiver.history == before.receiver.history
+}
+
+// What's so after it accepts a reply.
+spec fn SteppedReceiver.has_taken_reply(
+  self,
+  before: SteppedReceiver,
+  reply: Contents,
+  now: u32,
+) -> Bool {
+  step_end = reply.asked_at + @step_life
+  @link_count(now) == max(before.link_count(now), reply.link_count + (now - reply.asked_at))
+    and @last_in_step is some(last)
+    and last
+      == (if before.last_in_step is some(earlier) { max(earlier, step_end) } else { step_end })
+    and @has_had_reply
+    and @receiver.start_cycle
+      == (if before.has_had_reply { before.receiver.start_cycle } else { Int(reply.link_count) })
+    and @receiver.deadline == before.receiver.deadline
+    and @receiver.history == before.receiver.history
 }
