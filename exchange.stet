@@ -160,3 +160,13 @@ pub fn identify(plan: Plan, frame: [u8], residue: Residue) -> (Kind, Route)? {
   if code == request_code { return (:request, route) }
   if code == reply_code { (:reply, route) } else { none }
 }
+
+// Whatever a frame holds, it's at most one kind of frame, on at most one of a plan's routes.
+pub proof fn no_frame_is_two_things(frame: [u8], plan: Plan, a: (Kind, Route), b: (Kind, Route)) {
+  require is_frame_of(frame, plan, a.0, a.1), is_frame_of(frame, plan, b.0, b.1)
+
+  claim a == b
+
+  spec residue = Residue.of_frame(frame[..frame.size - 8], frame.load_le64(frame.size - 8))
+  prove identify(plan, frame, residue) == some(a) and identify(plan, frame, residue) == some(b)
+}

@@ -55,7 +55,8 @@ pub fn wrong_cabinet_is_rejected(
   false
 }
 
-pub type Event = arrival(List<u8>, u32) | poll(u32)
+// An ordinary receiver can't ask, so it's polled instead.
+pub type Event = arrival(List<u8>, u32) | poll(u32) | ask(u32)
 
 // Makes one call, and returns the cycle of the message that it delivered, if any.
 fn handle(edit receiver: Receiver, event: Event) -> u32? {
@@ -64,7 +65,7 @@ fn handle(edit receiver: Receiver, event: Event) -> u32? {
       delivery = receiver.receive(frame, now) catch _ { return none }
       delivery.cycle
     }
-    :poll(now) => {
+    :poll(now) | :ask(now) => {
       _ = receiver.state(now)
       none
     }
@@ -73,7 +74,7 @@ fn handle(edit receiver: Receiver, event: Event) -> u32? {
 
 fn Event.now(self) -> u32 {
   match self {
-    :arrival(_, now) | :poll(now) => now
+    :arrival(_, now) | :poll(now) | :ask(now) => now
   }
 }
 
@@ -143,18 +144,43 @@ pub fn deliveries_are_in_order(edit receiver: Receiver, events: [Event]) -> List
 // One receiver, from its start until it's replaced.
 pub data Run { plan: Plan, timing: Timing, started: u32, saved: Saved, events: List<Event> }
 
+pub data Stepping { life: u32, start_number: u64 }
+
 // If each start's saved cycle covers all that the station has acted on, it never acts on a cycle
 // twice or out of order, whatever the counts, the timings and the plans are. `dropped` gives the
 // run and the event of each delivery that it didn't act on, as when it crashed before it could
-// save.
-pub fn saving_keeps_the_order(route: Route, runs: [Run], dropped: [(Int, Int)]) -> List<u32> {
+// save. Any of the receivers may be stepped. The frames and the start numbers may be anything, so
+// this covers whatever a sender does.
+pub fn saving_keeps_the_order(
+  route: Route,
+  runs: [(Run, Stepping?)],
+  dropped: [(Int, Int)],
+) -> List<u32> {
   claim every i in 0..result.size {
     every j in 0..i { result[j] < result[i] }
   }
 
   var acted_on = List<u32>()
-  for run_at, run in runs {
+  for run_at, (run, stepping) in runs {
     if not acted_on.all(cycle => run.saved.covers(cycle)) { break }
+    if stepping is some(Stepping { life, start_number }) {
+      var stepped = SteppedReceiver.new(
+        run.plan, route, run.timing, run.started, run.saved, life, start_number,
+      ) catch _ {
+        continue
+      }
+
+      for at, event in run.events {
+        invariant every cycle in acted_on { cycle <= stepped.receiver.newest_cycle }
+
+        if handle_stepped(edit stepped, event) is some(cycle) and not dropped.has((run_at, at)) {
+          acted_on.push(cycle)
+        }
+      }
+
+      continue
+    }
+
     var receiver = Receiver.new(run.plan, route, run.timing, run.started, run.saved) catch _ {
       continue
     }

@@ -1,9 +1,9 @@
 // The receiving end of a route.
-part laws, reasons, stepped
+part laws, reasons, step_laws, stepped
 
 import ./checks { Residue, checks_size, cycle_of, senders_differ }
 import ./exchange {
-  Contents, Refusal, exchange_size, identify, is_foreign_to, is_frame_of, rival_of,
+  Contents, Refusal, exchange_size, identify, is_foreign_to, is_frame_of, is_sealed_as, rival_of,
 }
 import ./plan { NotInPlan, Plan, Route, residue_of }
 import ./sender { Sender }

@@ -1,0 +1,139 @@
+// Rules about whole histories of calls with an exchange. These functions are only here to be
+// proved.
+part of receiver
+
+// Frames that are handed over are picked from all that were ever sent, so any can be lost, delayed
+// or repeated, or reach the end that made it.
+pub type Happening =
+  | tick
+  | seal(List<u8>)
+  | ask
+  | poll
+  | other_traffic(List<u8>)
+  | to_sender(Int)
+  | to_receiver(Int)
+
+// `at` is by the receiver's own count.
+data Sent { frame: List<u8>, at: u32 }
+
+// While both counts tick together and neither end restarts, no message is delivered more than
+// max_age cycles after it was sealed.
+pub fn no_delivery_is_older_than_max_age(
+  plan: Plan,
+  route: Route,
+  timing: Timing,
+  saved: Saved,
+  stepping: Stepping,
+  sender_started: u32,
+  started: u32,
+  happenings: [Happening],
+) -> Bool {
+  proved require plan.has(route) and rival_of(plan, route) is none
+  proved require every happening in happenings {
+    if happening is :other_traffic(frame) { is_not_of(frame, route) }
+  }
+
+  claim succeeds and result
+
+  var sender = Sender.new(plan, route), wire = List<Sent>()
+  var receiver =
+    SteppedReceiver.new(plan, route, timing, started, saved, stepping.life, stepping.start_number)
+  var now = started, sender_now = sender_started
+  for happening in happenings {
+    invariant sender.is_for(plan, route)
+    invariant identical(receiver.receiver.plan, plan) and receiver.receiver.route == route
+    invariant receiver.receiver.timing == timing
+
+    // Once a reply has been accepted, the sender's link count is never ahead of the receiver's.
+    invariant not receiver.has_had_reply
+      or sender.link_count(sender_now) <= receiver.link_count(now)
+    invariant every sent in wire {
+      sent.is_honest(route, sender.link_count(sender_now) - now, receiver.receiver.shift, now)
+    }
+
+    match happening {
+      :tick => if max(now, sender_now) < 0xffff_ffff {
+        now += 1
+        sender_now += 1
+      }
+      :seal(payload) => {
+        frame = sender.seal(payload, sender_now) catch _ { continue }
+        wire.push(Sent { frame, at: now })
+      }
+      :ask => {
+        request = receiver.ask(now) catch _ { continue }
+        wire.push(Sent { frame: copy request[..], at: now })
+      }
+      :poll => _ = receiver.state(now)
+      :other_traffic(frame) => wire.push(Sent { frame, at: now })
+      :to_sender(index) => {
+        sent = wire.get(index) else continue
+        reply = sender.reply(sent.frame, sender_now) catch _ { continue }
+        wire.push(Sent { frame: copy reply[..], at: now })
+      }
+      :to_receiver(index) => {
+        sent = wire.get(index) else continue
+        delivery = receiver.receive(sent.frame, now) catch _ { continue }
+        if delivery is not none and Int(now) - sent.at > timing.max_age { return false }
+      }
+    }
+  }
+
+  true
+}
+
+spec fn is_not_of(frame: [u8], route: Route) -> Bool {
+  not is_sealed_as(frame, :message, route)
+    and not is_sealed_as(frame, :request, route)
+    and not is_sealed_as(frame, :reply, route)
+}
+
+// Why no frame on the wire can make a message look young. The leads are how far each end's link
+// count is now ahead of the receiver's own count.
+spec fn Sent.is_honest(self, route: Route, sender_lead: Int, receiver_lead: Int, now: u32) -> Bool {
+  if cycle_of(@frame, residue_of(route)) is some(cycle) { return cycle <= @at + sender_lead }
+  if is_not_of(@frame, route) { return true }
+  contents = Contents.of(@frame)
+  lead = contents.link_count - contents.asked_at
+  if is_sealed_as(@frame, :request, route) {
+    contents.asked_at <= now and lead <= receiver_lead
+  } else {
+    sender_lead <= max(lead, receiver_lead)
+  }
+}
+
+// Makes one call, and returns the cycle of the message that it delivered, if any.
+fn handle_stepped(edit receiver: SteppedReceiver, event: Event) -> u32? {
+  match event {
+    :arrival(frame, now) => (receiver.receive(frame, now) catch _ { return none })?.cycle
+    :poll(now) => {
+      _ = receiver.state(now)
+      none
+    }
+    :ask(now) => {
+      _ = receiver.ask(now) catch _ {}
+      none
+    }
+  }
+}
+
+// Without a delivery, no mix of requests, replies and rejections makes the link live past the
+// deadline that it had, or live again once a caller has been told that it's restrictive.
+pub fn exchanges_do_not_keep_it_live(
+  edit receiver: SteppedReceiver,
+  now: u32,
+  events: [Event],
+  later: u32,
+) -> Bool {
+  claim result
+
+  deadline = receiver.deadline()
+  was_live = receiver.state(now) is :live
+  for event in events {
+    invariant receiver.deadline() <= deadline and (was_live or receiver.receiver.is_silent())
+
+    if handle_stepped(edit receiver, event) is not none { return true }
+  }
+
+  receiver.state(later) is :restrictive or (was_live and later < deadline)
+}
