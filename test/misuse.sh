@@ -11,7 +11,7 @@ trap 'rm -r "$folder"' EXIT
 # Checks a program that has the given line in it.
 check_with() {
   cat > "$folder/main.stet" <<END
-import unsent { Plan, Receiver, Route, Sender, Timing }
+import unsent { Plan, Receiver, Route, Sender, SteppedReceiver, Timing }
 
 fn main() {
   route = Route { sender: 11, receiver: 1 }
@@ -19,7 +19,9 @@ fn main() {
   var sender = Sender.new(plan, route)
   timing = Timing { max_age: 2, max_lead: 0, max_silence: 3 }
   var receiver = Receiver.new(plan, route, timing, 0, :nothing)
+  var stepped = SteppedReceiver.new(plan, route, timing, 0, :nothing, 100, 7)
   $1
+  _ = stepped.ask(1)
   _ = receiver.receive(sender.seal("go", 1), 1)
 }
 END
@@ -32,16 +34,17 @@ fail() {
   exit 1
 }
 
-# Expects the line, which is the program's ninth, to be refused with the given error code.
+# Expects the line, which is the program's tenth, to be refused with the given error code.
 refused() {
   if check_with "$2"; then fail "this was allowed: $2"; fi
-  grep -q "main.stet:9:[0-9]*: error: $1:" "$folder/report" || fail "this didn't give $1: $2"
+  grep -q "main.stet:10:[0-9]*: error: $1:" "$folder/report" || fail "this didn't give $1: $2"
 }
 
 check_with 'Console.print("{receiver.deadline}")' || fail "a correct program was refused"
 
 # A copy would accept a message again, or seal a cycle again.
 refused unmet-trait 'var twin = copy receiver; _ = twin.state(1)'
+refused unmet-trait 'var twin = copy stepped; _ = twin.state(1)'
 refused unmet-trait 'var twin = copy sender; _ = twin.seal("stop", 1)'
 
 # These would postpone the deadline, let old messages in or skip the plan's check.
@@ -50,6 +53,9 @@ refused private-field 'receiver.timing.max_silence = 99'
 refused private-field 'receiver.clock = 0'
 refused private-field 'receiver.newest_cycle = 0'
 refused private-field 'sender.last_cycle = none'
+refused private-field 'sender.shift = 1'
+refused private-field 'stepped.last_in_step = 99'
+refused private-field '_ = stepped.receiver.receive("", 1)'
 refused private-field '_ = Plan { ..plan }'
 
 # A caller has to say what was saved, and an optional from a read that failed doesn't say it.
