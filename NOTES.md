@@ -47,7 +47,8 @@
   cycle keeps the link down until the count gets there, or the route has new station numbers.
 - A route that isn't in the plan isn't checked against it. If it's to another station, it has a
   chance of one in 2^32 of clashing with each route that is. Its requests and replies have that
-  chance wherever it goes.
+  chance wherever it goes. If it's a listed route but for 0x4c494e4b xored into its sender, its
+  24-byte messages in cycles 1 and 2 pass for that route's request and reply.
 - A new sender doesn't know which cycles the last one sealed. If it seals one again, at most one of
   the two messages is delivered, even if their payloads differ. The other is called a repeat.
 - A payload may be empty, and a station may have a route to itself. Avoid route 0 to 0, whose empty

@@ -2,7 +2,8 @@
 A message guard for a narrow link, such as one between railway signaling cabinets. It folds the
 sender, the receiver, the cycle number and the size into two CRCs without sending them, so a frame
 is just its payload and eight bytes. The receiver delivers fresh messages, says why it rejects the
-others, and turns restrictive after silence.
+others, and turns restrictive after silence. Ends that have no count in common can agree on one over
+the link, as under Getting into step.
 
 Add it to a project with `stet add PATH/TO/THIS/FOLDER rail/unsent`.
 
@@ -71,10 +72,14 @@ up to 65,535. A rejection is the first of these that applies.
 | `:clock_went_back` | `now` is less than one that you passed before. Here or in `state`, that makes the link restrictive until the next delivery. |
 | `:too_short` | The frame has fewer than eight bytes. |
 | `:damaged` | The checks fit no route of the plan. |
-| `:wrong_receiver(route)` | It was sealed for another station. |
-| `:wrong_sender(route)` | It was sealed for this station, by another cabinet. |
+| `:wrong_receiver(route)` | It's a message for another station. |
+| `:wrong_sender(route)` | It's a message for this station, from another cabinet. |
+| `:stray_request(route)`, `:stray_reply(route)` | It's a request or a reply that isn't for this end. |
+| `:unasked` | Stepped only. It's a reply to another start, or to a request from before `now` went back. |
+| `:late` | Stepped only. It's a reply to a request that's more than `max_age` cycles old. |
+| `:out_of_step(cycle)` | Stepped only. It's a message of this route, but the receiver isn't in step. |
 | `:stale(cycle)`, `:early(cycle)` | It was sealed before or after the window. |
-| `:before_start(cycle)` | It could have been accepted before a restart. A new receiver only takes cycles after both the saved one and its first `now + max_lead`. |
+| `:before_start(cycle)` | It could have been accepted before a restart. An ordinary receiver only takes cycles after both the saved one and its first `now + max_lead`, and a stepped one, after its first reply's. |
 | `:repeated(cycle)` | That cycle has been delivered. |
 | `:out_of_order(cycle)` | That cycle hasn't been delivered, but a later one has. |
 
@@ -100,9 +105,10 @@ if not is_saved {
 act_on(delivery.payload)
 ```
 
-A new receiver bars every cycle up to the greater of the saved one and its first `now + max_lead`,
-and no others. Stop using the old receiver. A write that's cut short has to leave the old cycle or
-the new one, and storage that can't be read isn't `:nothing`.
+Stop using the old receiver. A write that's cut short has to leave the old cycle or the new one, and
+storage that can't be read isn't `:nothing`. All that goes for a stepped receiver too, but the rest
+of this section is about an ordinary one. That bars every cycle up to the greater of the saved one
+and its first `now + max_lead`, and no others.
 
 **To spare flash memory,** save well ahead. With an `ahead` of 0, that code writes for every
 delivery, and with 1,000, at most once in 1,001 cycles. The price is that after a restart, the link
@@ -119,6 +125,105 @@ set back or `max_lead` was lowered, a message can be delivered twice or out of o
 station that has already run begins to save, first store the highest `now + max_lead` that it ever
 reached, capped at 2^32 - 1.
 
+## Getting into step
+A `Receiver` needs its sender to keep the same count. A `SteppedReceiver` doesn't. Each end still
+takes your own count, and adds a shift that never shrinks, which gives its *link count*. Messages
+are sealed in the sender's link count, and the window, a delivery's cycle and the saved cycle are in
+the receiver's. Silence, the deadline and the step follow the receiver's own count.
+
+The receiver asks, and the sender moves up to the request's count and replies with its own. The
+receiver then moves up to that, plus the cycles since it asked. Requests need no route of their own.
+
+| Call | What it does |
+|-|-|
+| `SteppedReceiver.new(plan, route, timing, now, saved, step_life, start_number)` | Makes a receiver that's restrictive and out of step. Its link count begins at `now`, or at the saved cycle if that's greater. It fails with `NoExchange` if the route's requests and replies could be confused with another's messages. |
+| `stepped.ask(now)` | Returns a request, or fails with a `Refusal`. |
+| `sender.reply(frame, now)` | Takes any frame. Returns the reply if it's a request on this route, or fails with a `Refusal`. |
+| `stepped.receive(frame, now)` | Takes any frame. Returns a delivery, or none for a reply that it accepts, or fails with a `Rejection`. |
+| `stepped.state(now)`, `stepped.deadline()` | As for a `Receiver`. A reply never makes the link live or postpones the deadline. |
+| `stepped.last_in_step` | The last cycle in step, which is `step_life` after the latest request that was answered in time. It's none before the first reply, and after `now` goes back. |
+| `link_count(now)` | Any end's link count. It's an Int, since it never wraps. |
+
+| Refusal | Meaning |
+|-|-|
+| `:too_short`, `:damaged` | As for a receiver. |
+| `:stray_message(route)`, `:stray_request(route)`, `:stray_reply(route)` | The frame is intact, but isn't for this sender. |
+| `:clock_went_back` | A receiver's `now` is less than one that you passed before, or a sender's is less than one at which it has sealed or replied. |
+| `:out_of_cycles` | The link count is past 2^32 - 1. `seal` and `trailer` fail with this too. |
+
+Each station hands every frame to each of its ends. `arrivals`, `send` and the like are yours.
+
+```stet
+// The cabinet, at each start:
+var cabinet = Sender.new(plan, west)
+
+// And in every cycle:
+for frame in arrivals() {
+  reply = cabinet.reply(frame, now) catch _ { continue }  // Most frames are for another end.
+  send(reply)
+}
+
+send(cabinet.seal(command(), now))
+```
+```stet
+// The signal box, at each start. No earlier start on the route may have had this start number, so
+// store a count of starts before you ask, or draw 64 truly random bits.
+timing = Timing { max_age: 4, max_lead: 1, max_silence: 3 }
+start_number = next_start()
+var box = SteppedReceiver.new(plan, west, timing, now, load(), step_life: 100, start_number)
+
+// And in every cycle:
+for frame in arrivals() {
+  heard = box.receive(frame, now) catch rejection {
+    report(rejection)
+    continue
+  }
+
+  delivery = heard else continue  // It was a reply.
+  save(delivery.cycle)            // As under Restarts. If this fails, don't act.
+  act_on(delivery.payload)
+}
+
+is_restrictive = box.state(now) is :restrictive
+if is_restrictive { fall_back() }
+if is_restrictive or now % 25 == 0 {
+  { send(box.ask(now)) } catch refusal { report(refusal) }
+}
+```
+
+**When to ask.** Ask several times in each step life, so that a lost frame doesn't end the step. Ask
+in every cycle while the link is restrictive too, since that's what brings up a new receiver or a
+rebooted sender. Keep the step life short enough that the counts drift by less than a cycle in it.
+
+**How much of `max_age` the round trip uses.** The receiver can't tell when a reply was made, so it
+supposes the earliest. That puts its link count ahead of the sender's by the request's trip, up to
+the moment of the reply, and every message looks that much older until the next exchange. The
+message's own trip takes the place of the reply's. So **a whole round trip comes out of `max_age`,**
+and only the rest is left for delay. With one cycle each way and a `max_age` of 4, a message arrives
+looking 2 cycles old, and has 2 to spare. Leave one for drift, and a `max_lead` of at least 1.
+
+Ages are in whole cycles, so allow one more if the two ends' cycles don't begin together. If trips
+vary, each exchange can push both link counts ahead by the difference, which uses cycles up sooner.
+
+**After a restart,** a stepped receiver bars the cycles up to the count in the first reply that it
+accepts, and no others. That's never below the saved cycle, and the sender jumps there, so saving
+ahead uses up cycles but doesn't keep the link down. Nothing is acted on twice or out of the order
+of its cycles. But a message doesn't say which start sealed it, so **a restart can still make one
+look younger than it is:**
+- A sender restarts with a count that's ahead of the receiver's link count. Its messages look
+  younger by the difference, until the receiver accepts a reply from it or the step runs out. The
+  same goes for a count that jumps ahead.
+- The receiver restarts with a lower link count, and a request from before that is held up. It can
+  put the sender ahead, with the same effect until the next exchange.
+- A sender restarts with a lower count, and the receiver doesn't know the old one, because it has
+  restarted too or never had a reply. A message of the old sender's that's held up is then delivered
+  if it arrives as the link count passes its cycle, however old it is. No exchange prevents that. To
+  rule it out, start the new sender's count above the old one's link count.
+
+A restarted sender's first messages can also get lower cycles than its last ones before, and one of
+those could then be delivered after them. Short of the cases above, you can prevent that by sealing
+nothing for `max_age` cycles after a restart. Replying needn't wait.
+
 ## The wire
 A frame is `payload, CRC-32, CRC-32C`. Both are the standard CRCs of `payload, cycle, sender,
 receiver, size`, and every number is four bytes, lowest first. So "go" from station 11 to station 1
@@ -128,13 +233,25 @@ The size is the payload's, modulo 2^32. Without it, the CRCs would miss a zero t
 after a payload's leading `ff ff ff ff`. Earlier versions left it out, so update both ends of a link
 together. Until then they reject each other's frames as damaged.
 
+A request or a reply is 32 bytes. It's sealed like a message on its route, but with the sender's
+number xored with 0x4c494e4b, and with 1 for a request or 2 for a reply in the cycle's place. Its
+payload is the start number (8 bytes), how many requests that start made before (8), the receiver's
+own count when it asked (4) and the link count (4). A reply copies the first three. So start 7's
+first request on route 11 to 1, at count 10, is
+`070000000000000000000000000000000a0000000a0000007629c95677fc2946`. Earlier versions call these
+frames damaged.
+
+Those frames could be messages of another route, though never if all stations are numbered below
+32,768. Neither route then has an exchange, and the plan and their messages are unaffected.
+
 The receiver reads the payload once. It compares what's left of the checks with each route's
 precomputed remainder by one lookup, which also gives the cycle, so a wide window or a large plan
 adds no steps. checks.stet explains how.
 
 CRCs catch accidents, and not forgery. Random bytes are accepted with a chance of one in 2^64 for
 each cycle in the window, and are given a reason other than `:damaged` with a chance of one in 2^32
-for each route in the plan. So keep the window as narrow as the link allows.
+for each route in the plan. So keep the window as narrow as the link allows. They pass for a route's
+request, or its reply, with a chance of one in 2^64.
 
 ## Speed
 bench/main.stet times sealing a message and receiving it. On one core of a Xeon server, the two
@@ -142,6 +259,7 @@ together take about 35 ns for 8 or 64 bytes, 60 ns for 1 KB and 2 µs for 64 KB.
 one takes about 10 ns more. A plan of a million routes is checked in 0.1 s.
 
 ## What's proved
+Of plans, senders and ordinary receivers:
 - A receiver's deliveries have strictly rising cycles, and an accepted frame is never accepted
   again, whatever arrives and whatever `now` is.
 - If each start's saved cycle is at or above all that the station has acted on, it never acts on a
@@ -159,8 +277,8 @@ one takes about 10 ns more. A plan of a million routes is checked in 0.1 s.
   a third cabinet that sends there, even if its sender is missing from the plan.
 - The reason for every rejection is true of the route and cycle that the frame's checks fit. In
   particular, `:repeated` is only given for a cycle that this receiver delivered, `:out_of_order`
-  for one that it didn't, and `:damaged` when the checks fit no route of the plan. After any history
-  of calls, an undamaged message of a listed route gets the first reason in the table that applies.
+  for one that it didn't, and `:damaged` when it's no frame of the plan. After any history of
+  calls, an undamaged message of a listed route gets the first reason in the table that applies.
 - A plan is refused exactly when some frame could fit two of its entries, at any cycles, and
   the refusal names two such entries. A sender or a receiver is made exactly for a listed route.
 - A rejection never postpones the deadline. Unless `now` went back, it changes nothing in the
@@ -171,8 +289,27 @@ one takes about 10 ns more. A plan of a million routes is checked in 0.1 s.
   receiver's count.
 - However `now` jumps about, a delivery is never in force after `now` has changed more than
   `max_silence` times. If `now` stops changing, the receiver can't tell that time is passing.
-- A sender refuses exactly the cycles that aren't later than its last.
+- A sender refuses to seal exactly the cycles that aren't later than its last, and those whose link
+  count is past 2^32 - 1. It seals the others in its link count.
 - `receive` and `state` never panic, and they and `trailer` never allocate.
+
+Of the exchange:
+- While both counts tick together and neither end restarts, a stepped receiver never delivers a
+  message more than `max_age` cycles after it was sealed, however frames are lost, delayed or
+  repeated. That supposes that none of the route's frames is left over from an earlier start.
+- No undamaged request, reply or message of the plan is taken for another kind or another route's.
+  Any end that turns one down gives a true reason, and never calls it damaged.
+- With a saved cycle at each start, nothing is acted on twice or out of the order of its cycles,
+  through any mix of ordinary and stepped starts, with any frames and any start numbers.
+- A stepped receiver delivers exactly the messages that arrive in step, in the window and later than
+  every cycle that was delivered or barred. It accepts exactly the replies that are neither unasked
+  nor late, and they move its link count, its step and its bar just as described above.
+- No mix of requests, replies and rejections makes the link live, or keeps it so past its deadline.
+  A count that goes back ends the step and the requests, and makes the link restrictive.
+- An end asks or replies exactly when no refusal in the table applies. A sender's link count moves
+  up to the request's and no further, and a refusal changes nothing in the sender.
+- `reply` and a stepped receiver's `receive` and `state` never panic, and they and `ask` never
+  allocate.
 
 The proofs stop at whether a frame's checks fit. They show that a sealed frame's do, but not that a
 damaged one's don't, which a CRC can only make likely. They're about one receiver for a route at a
@@ -187,7 +324,13 @@ time, and nothing stops you from making two.
     0xff and on generated payloads.
   - Longer bursts, a stuck line, frames that are split or run together and scattered flips are
     tried on generated payloads, and single flips on one of 16 MB.
-- That routes never clash if all their stations are numbered below 65,536.
+  - The same one to three flips, or 26 bits in a row, never leave a request or a reply valid, turn
+    it into its route's message, or turn such a message into one.
+- That routes never clash if all their stations are numbered below 65,536, and that no exchange is
+  refused if they're below 32,768.
+- The bytes of a request and a reply.
+- That the two loops bring the link up after reboots, that nothing is lost under a drift of 100 ppm,
+  and what Getting into step says of round trips and of looking younger.
 - That saving ahead, as under Restarts, keeps deliveries in order, and what it costs in writes and
   lost messages.
 - The text of each rejection and refusal.
@@ -196,4 +339,5 @@ time, and nothing stops you from making two.
 - That the compiler refuses a call of `Receiver.new` that doesn't say what was saved.
 
 The whole link is also compared with a model, under loss, delay, repeats, damage, misrouting and
-restarts.
+restarts. So is the exchange, under loss, delay, repeats, restarts of either end and counts that
+jump.
