@@ -37,10 +37,6 @@ pub fn Sender.new(plan: Plan, route: Route) -> Sender fails NotInPlan {
   Sender { plan, route, residue: residue_of(route), shift: 0, last_cycle: none, replied_at: 0 }
 }
 
-internal spec fn Sender.is_for(self, plan: Plan, route: Route) -> Bool {
-  identical(@plan, plan) and @route == route
-}
-
 // Returns the link count when the caller's own is `now`. It may be past the last cycle.
 pub fn Sender.link_count(self, now: u32) -> Int { Int(now) + @shift }
 

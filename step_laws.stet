@@ -40,7 +40,6 @@ pub fn no_delivery_is_older_than_max_age(
     SteppedReceiver.new(plan, route, timing, started, saved, stepping.life, stepping.start_number)
   var now = started, sender_now = sender_started
   for happening in happenings {
-    invariant sender.is_for(plan, route)
     invariant identical(receiver.receiver.plan, plan) and receiver.receiver.route == route
     invariant receiver.receiver.timing == timing
 
