@@ -1,15 +1,15 @@
 # Notes
 
 ## Open questions about the spec
-1. Is "out of order" meant by cycle? It's taken so. A restarted sender can give a new message a
-   lower cycle than an old one that's still on its way, and nothing in a message says which start
-   sealed it. The old one can then be delivered second. README.md says how to avoid that.
+1. Should a longer `max_silence` bring back a command whose deadline has passed? It's taken not to,
+   since that command is no longer in force, and rule 5 says that only a fresh message ends a
+   silence. So a station has to loosen the timing before the deadline to keep its command.
 
 ## Rules that must always hold
 1. A receiver never accepts an undamaged message twice, or after a later one, in cycles 0 to
    2^32 - 1. Given a saved cycle at each start, none is acted on twice or out of order through any
    number of exchanges and restarts of either end, whatever happens to the count, the timing or the
-   plan.
+   plan. "Later" and "out of order" mean by cycle, and not by when a message was sealed.
 2. A message that's damaged, from the wrong cabinet, for another cabinet or outside the receive
    window is never acted on, short of a chance match of both checks. The checks cover the payload's
    size too. Requests and replies are guarded as well as messages are.
@@ -19,17 +19,20 @@
 4. A rejected frame or a reply never postpones the silence deadline, which counts from the last
    delivery's arrival, by the receiver's own count.
 5. After silence, or a count that went back by even one step, the link is restrictive, and stays so
-   until a fresh message is accepted. That ends it, with no operator.
+   until a fresh message is accepted. That ends it, with no operator. A change of timing doesn't.
 6. A fresh, intact message from the right cabinet is always delivered, exactly as it was sent,
    unless its cycle is barred or a stepped receiver is out of step. An ordinary receiver bars those
    up to the greater of the saved cycle and its first `now + max_lead`, and no others. A stepped one
    bars those up to the count in the first reply that it accepts, and no others.
-7. The reason that either end gives for rejecting an undamaged frame of the plan is a true one.
+7. The reason that either end gives for rejecting an undamaged frame of the plan is a true one,
+   even for a cycle that a wider window has brought back into view.
 8. While both counts tick at one rate and neither end restarts, a stepped receiver never delivers a
-   message more than `max_age` cycles after it was sealed, however frames are lost, delayed or
+   message more than the `max_age` in use after it was sealed, however frames are lost, delayed or
    repeated.
 9. An end's link count is its own count plus a shift that never shrinks. It never wraps: past
    2^32 - 1, an end refuses to seal, ask or reply.
+10. No message is delivered outside the window that's in use when it arrives.
+11. The link is never live when the last delivery arrived more than the `max_silence` in use ago.
 
 ## Other rules
 - `max_age` and `max_lead` may each be up to 65,535, though a wide window lets more damage pass.
@@ -62,3 +65,5 @@
 - Falling out of step doesn't end a command that's in force. Only the deadline does.
 - A sender may seal at an own count below one at which it has replied. Only replying is refused.
 - A sender replies to every copy of a request, however old, since it can't tell a request's age.
+- A change of timing while the link is restrictive leaves the deadline where it was.
+- A narrower window doesn't end a command that's in force, and a lower `max_age` doesn't end a step.
