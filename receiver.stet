@@ -6,6 +6,7 @@ import ./exchange {
   Contents, Refusal, exchange_size, identify, is_foreign_to, is_frame_of, is_sealed_as, rival_of,
 }
 import ./plan { NotInPlan, Plan, Route, residue_of }
+import ./recent { Recent, reach }
 import ./sender { Sender }
 
 // All of these are counts of cycles.
@@ -82,15 +83,13 @@ pub unique type Receiver {
   start_cycle: Int,
   // Only a later cycle than this can be accepted.
   newest_cycle: Int,
-  // A ring of the cycles that were delivered, with a slot for each one in the window. It only
-  // serves to tell a repeat from a message that was overtaken.
-  delivered: List<u32?>,
+  delivered: Recent,
   // Every cycle that this receiver has delivered, in order.
   history: ProofOnly<List<u32>>,
   // The first cycle in which the link is restrictive, unless another message is accepted. It's 0
   // before the first delivery, and after the count goes back.
   pub readonly deadline: Int,
-} where delivered.size.is_power_of_two()
+}
   claim @residue == residue_of(@route) and @plan.has(@route)
   claim @start_cycle <= @newest_cycle <= max(@start_cycle, @clock + @shift + @timing.max_lead)
   claim every cycle in @history { @start_cycle < cycle <= @newest_cycle }
@@ -99,16 +98,14 @@ pub unique type Receiver {
   // Only a delivery can put the deadline ahead of a caller's count.
   claim if @history.is_empty() { @deadline == 0 } else { @deadline >= 0 }
 
-  // The ring holds nothing but deliveries, and only forgets those that have left the window.
-  claim @delivered.size > @timing.max_age + @timing.max_lead
-  claim every slot in @delivered {
-    if slot is some(cycle) { @history.has(cycle) }
+  // It remembers nothing but deliveries, and only forgets those that no window can reach.
+  claim @delivered.lowest_open() <= (@history.last() else 0)
+  claim every cycle: u32 {
+    if @delivered.has(cycle) { @history.has(cycle) }
   }
 
   claim every cycle in @history {
-    if cycle > @newest_cycle - @delivered.size {
-      @delivered[cycle % @delivered.size] == some(cycle)
-    }
+    if cycle >= @newest_cycle - reach { @delivered.has(cycle) }
   }
 
 // Makes a receiver that starts out restrictive, and accepts cycles after both the saved one and
@@ -145,7 +142,6 @@ pub fn Receiver.new(plan: Plan, route: Route, timing: Timing, now: u32, saved: S
     :cycle(cycle) => max(window_end, Int(cycle))
   }
 
-  slots = 1 << (u64(timing.max_age) + timing.max_lead).bit_width()
   Receiver {
     plan,
     route,
@@ -155,7 +151,7 @@ pub fn Receiver.new(plan: Plan, route: Route, timing: Timing, now: u32, saved: S
     shift: 0,
     start_cycle,
     newest_cycle: start_cycle,
-    delivered: List.filled(slots, none),
+    delivered: Recent.new(),
     history: proof_only([]),
     deadline: 0,
   }
@@ -220,7 +216,7 @@ inline fn Receiver.read_message(self, frame: [u8], now: u32) -> Delivery fails R
 inline fn Receiver.accept(edit self, cycle: u32) fails Rejection {
   if @objection_to(cycle) is some(rejection) { fail rejection }
 
-  @delivered[@slot_of(cycle)] = cycle
+  @delivered.add(cycle)
   @newest_cycle = cycle
   @history = proof_only(@history + [cycle])
   @deadline = Int(@clock) + @timing.max_silence + 1
@@ -267,13 +263,7 @@ fn Receiver.objection_to(self, cycle: u32) -> Rejection? {
   if -age > @timing.max_lead { return :early(cycle) }
   if cycle > @newest_cycle { return none }
   if cycle <= @start_cycle { return :before_start(cycle) }
-  if @delivered[@slot_of(cycle)] == cycle { :repeated(cycle) } else { :out_of_order(cycle) }
-}
-
-fn Receiver.slot_of(self, cycle: u32) -> Size {
-  claim result == cycle % @delivered.size
-
-  Int(cycle) & (@delivered.size - 1)
+  if @delivered.has(cycle) { :repeated(cycle) } else { :out_of_order(cycle) }
 }
 
 spec fn Receiver.is_silent(self) -> Bool { @deadline <= @clock }
