@@ -20,7 +20,8 @@ pub type Kind = message | request | reply
 const request_code: u32 = 1
 const reply_code: u32 = 2
 
-// Why an end didn't make a frame. The last five are about a frame that a sender was to reply to.
+// Why an end didn't make a frame or change its timing. The last five are about a frame that a
+// sender was to reply to.
 pub type Refusal =
   | clock_went_back
   | out_of_cycles

@@ -74,7 +74,7 @@ pub unique type Receiver {
   plan: Plan,
   route: Route,
   residue: Residue,
-  timing: Timing,
+  pub readonly timing: Timing,
   // The latest cycle that the caller has given as `now`.
   clock: u32,
   // How far the link count is ahead of the caller's own. Only a SteppedReceiver moves it from 0.
@@ -86,17 +86,20 @@ pub unique type Receiver {
   delivered: Recent,
   // Every cycle that this receiver has delivered, in order.
   history: ProofOnly<List<u32>>,
-  // The first cycle in which the link is restrictive, unless another message is accepted. It's 0
-  // before the first delivery, and after the count goes back.
+  // The first cycle in which the link is restrictive, unless another message is accepted or the
+  // timing is changed. It's 0 before the first delivery, and after the count goes back.
   pub readonly deadline: Int,
 }
   claim @residue == residue_of(@route) and @plan.has(@route)
-  claim @start_cycle <= @newest_cycle <= max(@start_cycle, @clock + @shift + @timing.max_lead)
+
+  // The newest delivery may be ahead of the window in use, but not of the widest.
+  claim @start_cycle <= @newest_cycle <= max(@start_cycle, @clock + @shift + u16.max_value())
   claim every cycle in @history { @start_cycle < cycle <= @newest_cycle }
   claim @newest_cycle == if @history.last() is some(last) { Int(last) } else { @start_cycle }
 
   // Only a delivery can put the deadline ahead of a caller's count.
   claim if @history.is_empty() { @deadline == 0 } else { @deadline >= 0 }
+  claim @is_silent() or 0 <= @deadline - @timing.max_silence - 1 <= @clock
 
   // It remembers nothing but deliveries, and only forgets those that no window can reach.
   claim @delivered.lowest_open() <= (@history.last() else 0)
@@ -110,7 +113,7 @@ pub unique type Receiver {
 
 // Makes a receiver that starts out restrictive, and accepts cycles after both the saved one and
 // `now + timing.max_lead`. One that ran before a restart could have accepted any of the others.
-// With nothing saved, that sum mustn't be less than any earlier receiver's was at its end.
+// With nothing saved, that sum mustn't be less than any earlier receiver's was at its highest.
 pub fn Receiver.new(plan: Plan, route: Route, timing: Timing, now: u32, saved: Saved) -> Receiver
     fails NotInPlan {
   claim succeeds == plan.has(route)
@@ -238,6 +241,20 @@ pub fn Receiver.state(edit self, now: u32) -> State {
   if now < @deadline { :live } else { :restrictive }
 }
 
+// Uses a new timing from cycle `now` on. A command that's in force gets a new deadline, counted
+// from its arrival. One whose deadline has come stays ended, since only a delivery ends a silence.
+pub fn Receiver.change_timing(edit self, timing: Timing, now: u32) fails Refusal {
+  claim if now < old @clock { fails :clock_went_back } else { succeeds }
+  claim @has_changed_timing(old self, timing, now)
+  claim never allocates
+  claim never panics
+
+  @observe(now)
+  if now < @clock { fail :clock_went_back }
+  if now < @deadline { @deadline += Int(timing.max_silence) - @timing.max_silence }
+  @timing = timing
+}
+
 // Records the caller's count. Once that has gone back, it no longer says how old the last delivery
 // is, even after it catches up, so the link stays restrictive until the next one.
 fn Receiver.observe(edit self, now: u32) {
@@ -267,3 +284,12 @@ fn Receiver.objection_to(self, cycle: u32) -> Rejection? {
 }
 
 spec fn Receiver.is_silent(self) -> Bool { @deadline <= @clock }
+
+// What's so after a call of change_timing, whether or not it was refused.
+spec fn Receiver.has_changed_timing(self, before: Receiver, timing: Timing, now: u32) -> Bool {
+  if now < before.clock { return identical(self, Receiver { ..before, deadline: 0 }) }
+  arrival = before.deadline - before.timing.max_silence - 1
+  identical(self, Receiver { ..before, timing, clock: now, deadline: @deadline })
+    and @deadline
+      == (if now < before.deadline { arrival + timing.max_silence + 1 } else { before.deadline })
+}

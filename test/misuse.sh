@@ -40,7 +40,7 @@ refused() {
   grep -q "main.stet:10:[0-9]*: error: $1:" "$folder/report" || fail "this didn't give $1: $2"
 }
 
-check_with 'Console.print("{receiver.deadline}")' || fail "a correct program was refused"
+check_with 'Console.print("{receiver.deadline} {receiver.timing}")' || fail "a correct program was refused"
 
 # A copy would accept a message again, or seal a cycle again.
 refused unmet-trait 'var twin = copy receiver; _ = twin.state(1)'
@@ -50,6 +50,7 @@ refused unmet-trait 'var twin = copy sender; _ = twin.seal("stop", 1)'
 # These would postpone the deadline, let old messages in or skip the plan's check.
 refused private-field 'receiver.deadline += 1'
 refused private-field 'receiver.timing.max_silence = 99'
+refused private-field 'receiver.timing = timing'
 refused private-field 'receiver.clock = 0'
 refused private-field 'receiver.newest_cycle = 0'
 refused private-field 'sender.last_cycle = none'

@@ -1,0 +1,156 @@
+// Changing a receiver's timing while it runs, one case at a time.
+import ./plain { plain_frame }
+import ./unsent { Plan, Receiver, Route, Saved, Timing }
+
+const west = Route { sender: 11, receiver: 1 }
+
+fn timing(max_age: u16, max_lead: u16, max_silence: u32) -> Timing {
+  Timing { max_age, max_lead, max_silence }
+}
+
+fn started(first: Timing = timing(2, 0, 3), saved: Saved = :nothing) -> Receiver {
+  Receiver.new(Plan.new([west]), west, first, 0, saved)
+}
+
+fn frame(cycle: u32) -> List<u8> { plain_frame("go", cycle, 11, 1) }
+
+test "case 1: a message that was stale is delivered once max_age is raised" {
+  var receiver = started()
+  expect receiver.receive(frame(10), 14) fails :stale(10)
+  receiver.change_timing(timing(6, 0, 3), 14)
+  expect receiver.timing == timing(6, 0, 3)
+  expect receiver.receive(frame(7), 14) fails :stale(7)
+  expect receiver.receive(frame(10), 14).cycle == 10
+  expect receiver.deadline == 18
+}
+
+test "case 2: a message that was early is delivered once max_lead is raised" {
+  var receiver = started()
+  expect receiver.receive(frame(22), 20) fails :early(22)
+  receiver.change_timing(timing(2, 2, 3), 20)
+  expect receiver.receive(frame(23), 20) fails :early(23)
+  expect receiver.receive(frame(22), 20).cycle == 22
+}
+
+test "case 3: a lower max_age applies to messages that were sealed before it" {
+  var receiver = started(timing(6, 0, 3))
+  expect receiver.receive(frame(10), 10).cycle == 10
+  receiver.change_timing(timing(1, 0, 3), 13)
+  expect receiver.receive(frame(11), 13) fails :stale(11)
+  expect receiver.receive(frame(12), 13).cycle == 12
+}
+
+test "case 4: a longer max_silence postpones the deadline of the command in force" {
+  var receiver = started()
+  expect receiver.receive(frame(10), 10).cycle == 10
+  expect receiver.deadline == 14
+  receiver.change_timing(timing(2, 0, 8), 12)
+  expect receiver.deadline == 19
+  expect receiver.state(18) is :live
+  expect receiver.state(19) is :restrictive
+}
+
+test "case 5: a shorter max_silence brings the deadline forward, even into the past" {
+  var receiver = started(timing(2, 0, 10))
+  expect receiver.receive(frame(10), 10).cycle == 10
+  expect receiver.deadline == 21
+  receiver.change_timing(timing(2, 0, 5), 12)
+  expect receiver.deadline == 16 and receiver.state(12) is :live
+  receiver.change_timing(timing(2, 0, 1), 14)
+  expect receiver.deadline == 12 and receiver.state(14) is :restrictive
+  expect receiver.receive(frame(15), 15).cycle == 15
+  expect receiver.deadline == 17
+}
+
+test "case 6: a change at a count that has gone back is refused" {
+  var receiver = started()
+  expect receiver.state(20) is :restrictive
+  expect receiver.change_timing(timing(6, 0, 3), 19) fails :clock_went_back
+  expect receiver.timing == timing(2, 0, 3)
+  expect receiver.receive(frame(17), 20) fails :stale(17)
+}
+
+test "case 8: the loosest timing of all" {
+  var receiver = started()
+  expect receiver.receive(frame(10), 10).cycle == 10
+  receiver.change_timing(timing(65_535, 65_535, 4_294_967_295), 11)
+  expect receiver.deadline == 4_294_967_306
+  expect receiver.state(100_000) is :live
+  expect receiver.receive(frame(34_464), 100_000) fails :stale(34_464)
+  expect receiver.receive(frame(34_465), 100_000).cycle == 34_465
+  expect receiver.receive(frame(165_536), 100_000) fails :early(165_536)
+  expect receiver.receive(frame(165_535), 100_000).cycle == 165_535
+}
+
+test "a longer max_silence doesn't revive a command, even if nobody saw it end" {
+  var receiver = started()
+  expect receiver.receive(frame(10), 10) succeeds
+  if each(true, false) { expect receiver.state(14) is :restrictive }
+  receiver.change_timing(timing(2, 0, 8), 14)
+  expect receiver.deadline == 14 and receiver.state(14) is :restrictive
+  expect receiver.receive(frame(15), 15) succeeds
+  expect receiver.deadline == 24
+}
+
+test "nor one that a shorter max_silence ended in the same cycle" {
+  var receiver = started()
+  expect receiver.receive(frame(10), 10) succeeds
+  receiver.change_timing(timing(2, 0, 1), 12)
+  receiver.change_timing(timing(2, 0, 3), 12)
+  expect receiver.deadline == 12 and receiver.state(12) is :restrictive
+}
+
+test "nor does it make a new receiver live" {
+  var receiver = started()
+  receiver.change_timing(timing(2, 0, 100), 0)
+  expect receiver.deadline == 0 and receiver.state(0) is :restrictive
+}
+
+test "a change records the count, and a refused one ends the command for good" {
+  var receiver = started()
+  expect receiver.receive(frame(10), 10) succeeds
+  receiver.change_timing(timing(2, 0, 5), 12)
+  expect receiver.change_timing(timing(2, 0, 8), 11) fails :clock_went_back
+  receiver.change_timing(timing(2, 0, 100), 12)
+  expect receiver.deadline == 0 and receiver.state(12) is :restrictive
+}
+
+test "a change bars no more cycles, and no fewer" {
+  var receiver = started(timing(2, 5, 3))
+  receiver.change_timing(timing(9, each(0, 20), 3), 5)
+  expect receiver.receive(frame(5), 6) fails :before_start(5)
+  expect receiver.receive(frame(6), 6) succeeds
+
+  var restarted = started(saved: :cycle(50))
+  restarted.change_timing(timing(100, 0, 3), 60)
+  expect restarted.receive(frame(50), 60) fails :before_start(50)
+  expect restarted.receive(frame(51), 60) succeeds
+}
+
+test "a delivery that a lower max_lead leaves ahead of the window still bars those before it" {
+  var receiver = started(timing(2, 5, 3))
+  expect receiver.receive(frame(15), 10) succeeds
+  receiver.change_timing(timing(2, 0, 3), 10)
+  expect receiver.state(10) is :live
+  expect receiver.receive(frame(15), 11) fails :early(15)
+  expect receiver.receive(frame(11), 11) fails :out_of_order(11)
+  expect receiver.receive(frame(15), 15) fails :repeated(15)
+  expect receiver.receive(frame(16), 16) succeeds
+}
+
+test "a repeat is told from an overtaken message across a window that was once the narrowest" {
+  var receiver = started(timing(0, 0, 3))
+  for cycle in u32(1)..=200_000 {
+    if cycle % 3 != 0 { expect receiver.receive(frame(cycle), cycle) succeeds }
+  }
+
+  receiver.change_timing(timing(65_535, 65_535, 3), 200_000)
+  expect receiver.receive(frame(265_535), 200_000) succeeds
+  for cycle in u32(200_000 - 65_535)..=200_000 {
+    if cycle % 3 != 0 {
+      expect receiver.receive(frame(cycle), 200_000) fails :repeated(_)
+    } else {
+      expect receiver.receive(frame(cycle), 200_000) fails :out_of_order(_)
+    }
+  }
+}
