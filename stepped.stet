@@ -175,7 +175,7 @@ pub fn SteppedReceiver.receive(edit self, frame: [u8], now: u32) -> Delivery? fa
   message
 }
 
-// These three are as they are for a Receiver.
+// These five are as they are for a Receiver.
 pub fn SteppedReceiver.state(edit self, now: u32) -> State {
   claim (result is :live) == (now < @deadline())
   claim @follows(old self, now) and @has_only_observed(old self, now) and @requests == old @requests
@@ -185,6 +185,28 @@ pub fn SteppedReceiver.state(edit self, now: u32) -> State {
   @observe(now)
   @receiver.state(now)
 }
+
+pub fn SteppedReceiver.change_timing(edit self, timing: Timing, now: u32) fails Refusal {
+  claim if now < old @receiver.clock { fails :clock_went_back } else { succeeds }
+  claim @receiver.has_changed_timing(old @receiver, timing, now)
+
+  // The step and the requests stand, unless the count went back.
+  claim if succeeds {
+    identical(self, SteppedReceiver { ..old self, receiver: @receiver })
+  }
+
+  claim if fails {
+    @follows(old self, now) and @has_only_observed(old self, now) and @requests == old @requests
+  }
+
+  claim never allocates
+  claim never panics
+
+  @observe(now)
+  @receiver.change_timing(timing, now)
+}
+
+pub fn SteppedReceiver.timing(self) -> Timing { @receiver.timing }
 
 pub fn SteppedReceiver.deadline(self) -> Int { @receiver.deadline }
 
@@ -233,7 +255,7 @@ fn Receiver.bar_up_to(edit self, cycle: u32) {
   @newest_cycle = cycle
 }
 
-// What every call in cycle `now` does, and leaves alone.
+// What every call in cycle `now` does and leaves alone, unless it changes the timing.
 spec fn SteppedReceiver.follows(self, before: SteppedReceiver, now: u32) -> Bool {
   went_back = now < before.receiver.clock
   @receiver.clock == max(before.receiver.clock, now)

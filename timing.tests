@@ -1,6 +1,6 @@
 // Changing a receiver's timing while it runs, one case at a time.
 import ./plain { plain_frame }
-import ./unsent { Plan, Receiver, Route, Saved, Timing }
+import ./unsent { Plan, Receiver, Route, Saved, Sender, SteppedReceiver, Timing }
 
 const west = Route { sender: 11, receiver: 1 }
 
@@ -11,6 +11,12 @@ fn timing(max_age: u16, max_lead: u16, max_silence: u32) -> Timing {
 fn started(first: Timing = timing(2, 0, 3), saved: Saved = :nothing) -> Receiver {
   Receiver.new(Plan.new([west]), west, first, 0, saved)
 }
+
+fn stepped() -> SteppedReceiver {
+  SteppedReceiver.new(Plan.new([west]), west, timing(4, 1, 3), 0, :nothing, 100, 7)
+}
+
+fn new_sender() -> Sender { Sender.new(Plan.new([west]), west) }
 
 fn frame(cycle: u32) -> List<u8> { plain_frame("go", cycle, 11, 1) }
 
@@ -68,6 +74,21 @@ test "case 6: a change at a count that has gone back is refused" {
   expect receiver.change_timing(timing(6, 0, 3), 19) fails :clock_went_back
   expect receiver.timing == timing(2, 0, 3)
   expect receiver.receive(frame(17), 20) fails :stale(17)
+}
+
+test "case 7: a reply that was late is accepted once max_age is raised, and the step is kept" {
+  var sender = new_sender(), receiver = stepped()
+  reply = sender.reply(receiver.ask(10), 5013)
+  expect receiver.receive(reply, 16) fails :late
+  receiver.change_timing(timing(8, 1, 3), 16)
+  expect receiver.timing() == timing(8, 1, 3)
+  expect receiver.receive(reply, 16) is none
+  expect receiver.link_count(16) == 5019 and receiver.last_in_step == 110
+  expect receiver.receive(sender.seal("go", 5014), 17)?.cycle == 5014
+  receiver.change_timing(timing(4, 1, 3), 17)
+  expect receiver.link_count(17) == 5020 and receiver.last_in_step == 110
+  expect receiver.deadline() == 21
+  expect receiver.receive(sender.seal("go", 5015), 18) fails :stale(5015)
 }
 
 test "case 8: the loosest timing of all" {
@@ -153,4 +174,32 @@ test "a repeat is told from an overtaken message across a window that was once t
       expect receiver.receive(frame(cycle), 200_000) fails :out_of_order(_)
     }
   }
+}
+
+test "a lower max_age makes a reply late, though its request came before the change" {
+  var sender = new_sender(), receiver = stepped()
+  reply = sender.reply(receiver.ask(10), 5011)
+  receiver.change_timing(timing(1, 1, 3), 11)
+  expect receiver.receive(reply, 12) fails :late
+}
+
+test "a stepped receiver's deadline moves by its own count, and a passed one stays" {
+  var sender = new_sender(), receiver = stepped()
+  expect receiver.receive(sender.reply(receiver.ask(10), 5011), 12) is none
+  expect receiver.receive(sender.seal("go", 5012), 13) succeeds
+  receiver.change_timing(timing(4, 1, 8), 16)
+  expect receiver.deadline() == 22 and receiver.state(21) is :live
+  receiver.change_timing(timing(4, 1, 100), 22)
+  expect receiver.deadline() == 22 and receiver.state(22) is :restrictive
+}
+
+test "a refused change ends the step and the requests, as any count that goes back does" {
+  var sender = new_sender(), receiver = stepped()
+  reply = sender.reply(receiver.ask(10), 5011)
+  expect receiver.receive(reply, 12) is none
+  expect receiver.receive(sender.seal("go", 5012), 13) succeeds
+  expect receiver.change_timing(timing(8, 1, 3), 12) fails :clock_went_back
+  expect receiver.timing() == timing(4, 1, 3)
+  expect receiver.last_in_step is none and receiver.state(13) is :restrictive
+  expect receiver.receive(reply, 13) fails :unasked
 }
