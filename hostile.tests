@@ -26,6 +26,7 @@ type ReceiverModel {
   answered: List<Request> = [],
   barred: Int? = none,
   delivered: List<u32> = [],
+  arrival: Int = 0,
   deadline: Int = 0,
 }
 
@@ -64,6 +65,7 @@ fn ReceiverModel.rejects(edit self, truth: Truth, now: Int) -> Rejection? {
       if @delivered.has(cycle) { return :repeated(cycle) }
       if @delivered.any(other => other > cycle) { return :out_of_order(cycle) }
       @delivered.push(cycle)
+      @arrival = now
       @deadline = now + @timing.max_silence + 1
     }
   }
@@ -72,6 +74,7 @@ fn ReceiverModel.rejects(edit self, truth: Truth, now: Int) -> Rejection? {
 }
 
 type World {
+  changes_timing: Bool = false,
   time: Int = 0,
   sender_now: u32,
   receiver_now: u32,
@@ -83,6 +86,8 @@ type World {
   // Every delivery of every start, and how many cycles after its sealing it came.
   acted_on: List<u32> = [],
   ages: List<Int> = [],
+  // How many of them were older than the max_age in use.
+  overaged: Int = 0,
   outcomes: Set<Text> = Set(),
 }
 
@@ -157,9 +162,29 @@ fn World.hand_to_receiver(edit self, sent: Sent) {
   } else if sent.truth is :message(message) {
     expect @receiver.receive(sent.frame, now) == Delivery { cycle: message.cycle, payload: "go" }
     @acted_on.push(message.cycle)
-    @ages.push(@time - message.sealed_at)
+    age = @time - message.sealed_at
+    @ages.push(age)
+    if age > @receiver_model.timing.max_age { @overaged += 1 }
   } else {
     expect @receiver.receive(sent.frame, now) is none
+  }
+}
+
+fn World.change_timing(edit self, edit rng: random.Rng) {
+  now = @receiver_now
+  timing = Timing {
+    max_age: u16(rng.below(if rng.chance(0.2) { 65_536 } else { 8 })),
+    max_lead: u16(rng.below(4)),
+    max_silence: u32(rng.below(8)),
+  }
+
+  edit model = @receiver_model
+  if not model.keeps_up(now) {
+    expect @receiver.change_timing(timing, now) fails :clock_went_back
+  } else {
+    @receiver.change_timing(timing, now)
+    if now < model.deadline { model.deadline = model.arrival + timing.max_silence + 1 }
+    model.timing = timing
   }
 }
 
@@ -202,6 +227,7 @@ fn World.run(edit self, seed: u32, cycles: Size, has_upsets: Bool) {
     for _ in 0..rng.below(14) {
       if rng.chance(0.15) { @seal() }
       if rng.chance(0.06) { @ask() }
+      if @changes_timing and rng.chance(0.03) { @change_timing(edit rng) }
       recent = @wire.last_items([3, 3, 8, 20, @wire.size][rng.below(5)])
       sent = copy (rng.choice(recent) else continue)
       if rng.chance(0.3) { @hand_to_sender(sent) } else { @hand_to_receiver(sent) }
@@ -210,6 +236,7 @@ fn World.run(edit self, seed: u32, cycles: Size, has_upsets: Bool) {
     now = @receiver_now
     _ = @receiver_model.keeps_up(now)
     expect (@receiver.state(now) is :live) == (now < @receiver_model.deadline)
+    expect @receiver.timing() == @receiver_model.timing
     expect @receiver.deadline() == @receiver_model.deadline
     expect @receiver.last_in_step == @receiver_model.last_in_step()
     expect @receiver.link_count(now) == now + @receiver_model.shift
@@ -218,9 +245,7 @@ fn World.run(edit self, seed: u32, cycles: Size, has_upsets: Bool) {
 
   // These two are about the harm, and don't rest on the model.
   expect every i in 1..@acted_on.size { @acted_on[i - 1] < @acted_on[i] }
-  if not has_upsets {
-    expect @ages.all(age => age <= @receiver_model.timing.max_age)
-  }
+  if not has_upsets { expect @overaged == 0 }
 }
 
 type Few = u16 where it <= 9
@@ -235,6 +260,7 @@ test "both ends agree with the model" (
 ) {
   timing = Timing { max_age, max_lead, max_silence: 3 }
   var world = World.new(timing, step_life, sender_now, receiver_now)
+  world.changes_timing = each(false, true)
   world.run(seed, 60, has_upsets: each(false, true))
 }
 
@@ -250,4 +276,17 @@ test "long runs agree too, and reach every way to turn down an intact frame of t
 
   expect outcomes.size == 10 + 4
   expect ages.keys().sorted() == [0, 1, 2, 3, 4]
+}
+
+test "so do long runs in which the timing keeps changing" {
+  timing = Timing { max_age: 4, max_lead: 1, max_silence: 3 }
+  var outcomes = Set<Text>()
+  for seed in u32(0)..12 {
+    var world = World.new(timing, 12, u32([5000, 0, last_cycle - 400][seed % 3]), 100)
+    world.changes_timing = true
+    world.run(seed, 600, has_upsets: seed < 9)
+    outcomes.add_all(world.outcomes)
+  }
+
+  expect outcomes.size == 10 + 4
 }

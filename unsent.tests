@@ -14,7 +14,8 @@ data Sent { route: Route, cycle: u32, payload: List<u8>, frame: List<u8> }
 // `accepted` outlives a restart, as the effects of those messages would.
 type Model {
   timing: Timing,
-  started: Int,
+  // The first `now + max_lead` of the latest start.
+  barred: Int,
   saved: Saved = :nothing,
   accepted: List<u32> = [],
   heard: Int? = none,
@@ -25,7 +26,7 @@ fn Model.rejection(self, sent: Sent, now: Int) -> Rejection? {
   if sent.route.sender != 11 { return :wrong_sender(sent.route) }
   if sent.cycle < now - @timing.max_age { return :stale(sent.cycle) }
   if sent.cycle > now + @timing.max_lead { return :early(sent.cycle) }
-  if sent.cycle <= @started + @timing.max_lead { return :before_start(sent.cycle) }
+  if sent.cycle <= @barred { return :before_start(sent.cycle) }
   if @saved is :cycle(saved) and sent.cycle <= saved { return :before_start(sent.cycle) }
   if @accepted.has(sent.cycle) { return :repeated(sent.cycle) }
   if @accepted.any(cycle => cycle > sent.cycle) { return :out_of_order(sent.cycle) }
@@ -34,6 +35,12 @@ fn Model.rejection(self, sent: Sent, now: Int) -> Rejection? {
 
 fn Model.state(self, now: Int) -> State {
   if @heard is some(heard) and now - heard <= @timing.max_silence { :live } else { :restrictive }
+}
+
+// A command that's no longer in force is forgotten, so no timing can bring it back.
+fn Model.change_timing(edit self, timing: Timing, now: Int) {
+  if @state(now) is :restrictive { @heard = none }
+  @timing = timing
 }
 
 fn damage(frame: [u8], edit rng: random.Rng) -> List<u8> {
@@ -48,12 +55,19 @@ fn damage(frame: [u8], edit rng: random.Rng) -> List<u8> {
 fn without_digits(text: Str) -> Text { text.bytes.filter(byte => not byte.is_digit()).utf8_lossy() }
 
 // Returns the kinds of state and of rejection that it saw.
-fn run_link(seed: u32, timing: Timing, first_cycle: u32, cycles: Size, saves: Bool) -> Set<Text> {
+fn run_link(
+  seed: u32,
+  timing: Timing,
+  first_cycle: u32,
+  cycles: Size,
+  saves: Bool,
+  changes_timing: Bool,
+) -> Set<Text> {
   plan = Plan.new(routes)
   var rng = random.new(seed), wire = List<Sent>(), outcomes = Set<Text>()
   var senders = routes.map(route => Sender.new(plan, route))
   var receiver = Receiver.new(plan, routes[0], timing, first_cycle, :nothing)
-  var model = Model { timing, started: first_cycle }
+  var model = Model { timing, barred: Int(first_cycle) + timing.max_lead }
 
   // The senders' counts run ahead, so that picking a recent frame gives an early or a late one.
   lead = rng.below(Int(timing.max_lead) + 3)
@@ -84,11 +98,24 @@ fn run_link(seed: u32, timing: Timing, first_cycle: u32, cycles: Size, saves: Bo
       }
 
       receiver = Receiver.new(plan, routes[0], next_timing, started, saved)
-      model = Model { timing: next_timing, started, saved, accepted: model.accepted }
+      barred = Int(started) + next_timing.max_lead
+      model = Model { timing: next_timing, barred, saved, accepted: model.accepted }
     }
 
     recent = wire.last_items(routes.size * (lead + timing.max_age + 3))
     for _ in 0..rng.below(8) {
+      if changes_timing and rng.chance(0.05) {
+        // With nothing saved, max_lead stays, since the next start has to be at the highest.
+        changed = Timing {
+          max_age: u16(rng.below(if rng.chance(0.2) { 65_536 } else { 8 })),
+          max_lead: if saves { u16(rng.below(lead + 2)) } else { model.timing.max_lead },
+          max_silence: u32(rng.below(8)),
+        }
+
+        receiver.change_timing(changed, now)
+        model.change_timing(changed, now)
+      }
+
       sent = rng.choice(if rng.chance(0.9) { recent } else { wire[..] }) else break
       if rng.chance(0.2) {
         expect receiver.receive(damage(sent.frame, edit rng), now) fails :damaged
@@ -103,7 +130,7 @@ fn run_link(seed: u32, timing: Timing, first_cycle: u32, cycles: Size, saves: Bo
       }
     }
 
-    expect receiver.state(now) == model.state(now)
+    expect receiver.state(now) == model.state(now) and receiver.timing == model.timing
     outcomes.add(model.state(now).name)
   }
 
@@ -125,15 +152,17 @@ test "a receiver agrees with the model" (
   // A run that would pass the last cycle ends on it instead.
   first_cycle = min(start, 0xffff_ffff - (cycles_per_run - 1))
   timing = Timing { max_age, max_lead, max_silence }
-  _ = run_link(seed, timing, first_cycle, cycles_per_run, saves: each(false, true))
+  saves = each(false, true)
+  _ = run_link(seed, timing, first_cycle, cycles_per_run, saves, changes_timing: each(false, true))
 }
 
 test "long runs agree too, and reach both states and every way to reject an intact frame" {
   timing = Timing { max_age: 3, max_lead: 1, max_silence: 4 }
   saves = each(false, true)
+  changes_timing = each(false, true)
   var outcomes = Set<Text>()
   for seed in u32(0)..8 {
-    outcomes.add_all(run_link(seed, timing, 0xffff - 200, 400, saves))
+    outcomes.add_all(run_link(seed, timing, 0xffff - 200, 400, saves, changes_timing))
   }
 
   expect outcomes.size == 2 + 7
