@@ -56,7 +56,7 @@ pub fn wrong_cabinet_is_rejected(
 }
 
 // An ordinary receiver can't ask, so it's polled instead.
-pub type Event = arrival(List<u8>, u32) | poll(u32) | ask(u32)
+pub type Event = arrival(List<u8>, u32) | poll(u32) | ask(u32) | change(Timing, u32)
 
 // Makes one call, and returns the cycle of the message that it delivered, if any.
 fn handle(edit receiver: Receiver, event: Event) -> u32? {
@@ -69,13 +69,29 @@ fn handle(edit receiver: Receiver, event: Event) -> u32? {
       _ = receiver.state(now)
       none
     }
+    :change(timing, now) => {
+      receiver.change_timing(timing, now) catch _ {}
+      none
+    }
   }
 }
 
 fn Event.now(self) -> u32 {
   match self {
-    :arrival(_, now) | :poll(now) | :ask(now) => now
+    :arrival(_, now) | :poll(now) | :ask(now) | :change(_, now) => now
   }
+}
+
+// The timing in use and the highest count, as a caller can tell them from its own calls.
+data Caller { timing: Timing, highest: u32 }
+
+fn Caller.of(receiver: Receiver) -> Caller {
+  Caller { timing: receiver.timing, highest: receiver.clock }
+}
+
+fn Caller.note(edit self, event: Event) {
+  if event is :change(timing, now) and now >= @highest { @timing = timing }
+  @highest = max(@highest, event.now())
 }
 
 fn Saved.covers(self, cycle: u32) -> Bool { self is :cycle(saved) and cycle <= saved }
@@ -99,16 +115,18 @@ pub fn first_true_reason_is_given(
   claim succeeds and result
 
   var receiver = Receiver.new(plan, route, timing, started, saved), delivered = List<u32>()
+  var caller = Caller { timing, highest: started }
   for event in events {
     invariant receiver.history == delivered and receiver.clock <= now
-    invariant receiver.route == route and receiver.timing == timing
+    invariant receiver.route == route and caller == Caller.of(receiver)
 
+    caller.note(event)
     if handle(edit receiver, event) is some(earlier) { delivered.push(earlier) }
   }
 
-  expected: Rejection? = if cycle < Int(now) - timing.max_age {
+  expected: Rejection? = if cycle < Int(now) - caller.timing.max_age {
     :stale(cycle)
-  } else if cycle > Int(now) + timing.max_lead {
+  } else if cycle > Int(now) + caller.timing.max_lead {
     :early(cycle)
   } else if cycle <= Int(started) + timing.max_lead or saved.covers(cycle) {
     :before_start(cycle)
@@ -215,14 +233,14 @@ pub fn restarts_keep_the_order(route: Route, runs: [Run]) -> List<u32> {
       continue
     }
 
+    window_end = new_end
     for event in run.events {
       invariant every cycle in cycles { cycle <= receiver.newest_cycle }
-      invariant every cycle in cycles { cycle <= receiver.clock + receiver.timing.max_lead }
+      invariant every cycle in cycles { cycle <= window_end }
 
       if handle(edit receiver, event) is some(cycle) { cycles.push(cycle) }
+      window_end = max(window_end, Int(receiver.clock) + receiver.timing.max_lead)
     }
-
-    window_end = Int(receiver.clock) + receiver.timing.max_lead
   }
 
   cycles
@@ -266,8 +284,13 @@ spec fn goes_back(start: u32, events: [Event]) -> Bool {
   }
 }
 
-// Whatever is rejected after a delivery, the link is restrictive once max_silence cycles have
-// passed, and not before unless the count goes back. That also limits how old a command can get.
+spec fn has_a_change(events: [Event]) -> Bool {
+  any event in events { event is :change(_, _) }
+}
+
+// Whatever is rejected after a delivery, the link is restrictive once the max_silence in use has
+// passed, and not before unless the count goes back or the timing changes. That also limits how old
+// a command can get.
 pub fn rejections_do_not_keep_it_live(
   edit receiver: Receiver,
   frame: [u8],
@@ -275,10 +298,11 @@ pub fn rejections_do_not_keep_it_live(
   events: [Event],
   later: u32,
 ) -> State? {
-  claim if later > now + old receiver.timing.max_silence { result is not some(:live) }
+  claim has_a_change(events) or receiver.timing == old receiver.timing
+  claim if later > now + receiver.timing.max_silence { result is not some(:live) }
   claim if result is some(:live) {
     cycle_of(frame, old receiver.residue) is some(cycle)
-      and later <= cycle + old receiver.timing.max_age + old receiver.timing.max_silence
+      and later <= cycle + old receiver.timing.max_age + receiver.timing.max_silence
   }
 
   claim if result is some(:restrictive) {
@@ -286,13 +310,15 @@ pub fn rejections_do_not_keep_it_live(
       or later < now
       or any event in events { later < event.now() }
       or goes_back(now, events)
+      or has_a_change(events)
   }
 
   _ = receiver.receive(frame, now) catch _ { return none }
   spec deadline = receiver.deadline
   for at, event in events {
-    invariant receiver.deadline <= deadline
-    invariant receiver.deadline == deadline or goes_back(now, events)
+    invariant receiver.is_silent() or receiver.deadline == now + receiver.timing.max_silence + 1
+    invariant has_a_change(events) or receiver.timing == old receiver.timing
+    invariant receiver.deadline == deadline or goes_back(now, events) or has_a_change(events)
     invariant receiver.clock == now
       or any earlier in events[..at] { receiver.clock == earlier.now() }
 
@@ -324,7 +350,7 @@ pub fn restrictive_lasts(edit receiver: Receiver, now: u32, events: [Event], lat
 }
 
 // Whenever `now` changes, in either direction, at least a cycle has passed. A command never stays
-// in force through more than max_silence of those changes.
+// in force through more of those changes than the max_silence in use.
 pub fn no_count_prolongs_a_command(
   edit receiver: Receiver,
   frame: [u8],
@@ -333,17 +359,19 @@ pub fn no_count_prolongs_a_command(
 ) -> Bool {
   claim result
 
-  max_silence = receiver.timing.max_silence
   _ = receiver.receive(frame, now) catch _ { return true }
-  var latest = now, changes = 0
+  var caller = Caller.of(receiver), latest = now, changes = 0
   for event in events {
+    invariant caller == Caller.of(receiver)
     invariant receiver.is_silent()
-      or (receiver.clock == latest and changes + receiver.deadline - latest <= max_silence + 1)
+      or (receiver.clock == latest
+        and changes + receiver.deadline - latest <= caller.timing.max_silence + 1)
 
+    caller.note(event)
     if handle(edit receiver, event) is not none { return true }
     if event.now() != latest { changes += 1 }
     latest = event.now()
   }
 
-  changes <= max_silence or receiver.state(latest) is :restrictive
+  changes <= caller.timing.max_silence or receiver.state(latest) is :restrictive
 }

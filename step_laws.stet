@@ -9,6 +9,7 @@ pub type Happening =
   | seal(List<u8>)
   | ask
   | poll
+  | change(Timing)
   | other_traffic(List<u8>)
   | to_sender(Int)
   | to_receiver(Int)
@@ -17,7 +18,7 @@ pub type Happening =
 data Sent { frame: List<u8>, at: u32 }
 
 // While both counts tick together and neither end restarts, no message is delivered more than
-// max_age cycles after it was sealed.
+// the max_age in use after it was sealed.
 pub fn no_delivery_is_older_than_max_age(
   plan: Plan,
   route: Route,
@@ -38,10 +39,10 @@ pub fn no_delivery_is_older_than_max_age(
   var sender = Sender.new(plan, route), wire = List<Sent>()
   var receiver =
     SteppedReceiver.new(plan, route, timing, started, saved, stepping.life, stepping.start_number)
-  var now = started, sender_now = sender_started
+  var now = started, sender_now = sender_started, in_use = timing
   for happening in happenings {
     invariant identical(receiver.receiver.plan, plan) and receiver.receiver.route == route
-    invariant receiver.receiver.timing == timing
+    invariant receiver.timing() == in_use
 
     // Once a reply has been accepted, the sender's link count is never ahead of the receiver's.
     invariant not receiver.has_had_reply
@@ -64,6 +65,10 @@ pub fn no_delivery_is_older_than_max_age(
         wire.push(Sent { frame: copy request[..], at: now })
       }
       :poll => _ = receiver.state(now)
+      :change(changed) => {
+        receiver.change_timing(changed, now)
+        in_use = changed
+      }
       :other_traffic(frame) => wire.push(Sent { frame, at: now })
       :to_sender(index) => {
         sent = wire.get(index) else continue
@@ -73,7 +78,7 @@ pub fn no_delivery_is_older_than_max_age(
       :to_receiver(index) => {
         sent = wire.get(index) else continue
         delivery = receiver.receive(sent.frame, now) catch _ { continue }
-        if delivery is not none and Int(now) - sent.at > timing.max_age { return false }
+        if delivery is not none and Int(now) - sent.at > in_use.max_age { return false }
       }
     }
   }
@@ -113,11 +118,16 @@ fn handle_stepped(edit receiver: SteppedReceiver, event: Event) -> u32? {
       _ = receiver.ask(now) catch _ {}
       none
     }
+    :change(timing, now) => {
+      receiver.change_timing(timing, now) catch _ {}
+      none
+    }
   }
 }
 
 // Without a delivery, no mix of requests, replies and rejections makes the link live past the
-// deadline that it had, or live again once a caller has been told that it's restrictive.
+// deadline that it had, or live again once a caller has been told that it's restrictive. A change
+// of timing only moves that deadline by as much as it moves max_silence.
 pub fn exchanges_do_not_keep_it_live(
   edit receiver: SteppedReceiver,
   now: u32,
@@ -126,13 +136,18 @@ pub fn exchanges_do_not_keep_it_live(
 ) -> Bool {
   claim result
 
-  deadline = receiver.deadline()
+  arrival = receiver.deadline() - receiver.timing().max_silence - 1
   was_live = receiver.state(now) is :live
+  var caller = Caller.of(receiver.receiver)
   for event in events {
-    invariant receiver.deadline() <= deadline and (was_live or receiver.receiver.is_silent())
+    invariant caller == Caller.of(receiver.receiver)
+    invariant receiver.receiver.is_silent()
+      or (was_live and receiver.deadline() == arrival + caller.timing.max_silence + 1)
 
+    caller.note(event)
     if handle_stepped(edit receiver, event) is not none { return true }
   }
 
-  receiver.state(later) is :restrictive or (was_live and later < deadline)
+  receiver.state(later) is :restrictive
+    or (was_live and later <= arrival + caller.timing.max_silence)
 }
