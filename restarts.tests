@@ -203,3 +203,13 @@ test "saving ahead stops at the last cycle, and doesn't wrap around" {
   station.now += 1
   expect not station.accepts(last_cycle - 4)
 }
+
+test "a restart after max_lead was raised lets a message in again, unless it was saved" {
+  var before = receiver_at(90, max_lead: 1)
+  before.change_timing(Timing { ..before.timing, max_lead: 5 }, 100)
+  expect before.receive(frame(105), 100) succeeds
+  var saved = receiver_at(101, max_lead: 1, saved: :cycle(105))
+  expect saved.receive(frame(105), 104) fails :before_start(105)
+  var unsaved = receiver_at(101, max_lead: 1)
+  expect unsaved.receive(frame(105), 104) succeeds
+}

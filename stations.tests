@@ -119,3 +119,78 @@ test "an old sender's message can follow a new one's, unless that waits for max_
     expect receiver.receive(held, 25) fails :stale(20)
   }
 }
+
+// Both loops, on a line whose trip is the same each way. Frames are listed with when they arrive.
+type Line {
+  now: u32 = 0,
+  trip: u32 = 1,
+  frames: List<(u32, List<u8>)> = [],
+  cabinet: Sender,
+  box: SteppedReceiver,
+  saved: Saved = :nothing,
+}
+
+fn Line.new() -> Line {
+  var line = Line { cabinet: new_sender(), box: new_receiver(0, :nothing, 7) }
+  _ = line.run(110)
+  line
+}
+
+// Returns how many of the cycles ended with the link restrictive.
+fn Line.run(edit self, cycles: Size) -> Int {
+  var restrictive = 0
+  for _ in 0..cycles {
+    arrivals = @frames.filter(((at, _)) => at == @now).map(((_, frame)) => frame)
+    from_cabinet = run_cabinet(edit @cabinet, arrivals, @now + 5000)
+    from_box = run_box(edit @box, edit @saved, arrivals, @now)
+    for frame in from_cabinet + from_box { @frames.push((@now + @trip, frame)) }
+    if @box.state(@now) is :restrictive { restrictive += 1 }
+    @now += 1
+  }
+
+  restrictive
+}
+
+// Whatever was on the other line is lost.
+fn Line.switch(edit self, trip: u32) {
+  @trip = trip
+  @frames = []
+}
+
+fn Line.ask(edit self) { @frames.push((@now + @trip, copy @box.ask(@now)[..])) }
+
+const main_line = Timing { max_age: 4, max_lead: 1, max_silence: 3 }
+const standby = Timing { max_age: 8, max_lead: 1, max_silence: 6 }
+
+test "a standby line of three cycles each way loses the link, if the timing stays" {
+  var line = Line.new()
+  line.switch(3)
+  _ = line.run(100)
+  expect line.run(100) == 100
+}
+
+test "README's switch to the standby line and back keeps the link live throughout" {
+  var line = Line.new()
+  expect line.run(each(0..25)) == 0
+  line.switch(3)
+  line.box.change_timing(standby, line.now)
+  expect line.run(300) == 0
+
+  line.switch(1)
+  asked_at = copy line.now
+  line.ask()
+  while (line.box.last_in_step else 0) < asked_at + 100 { expect line.run(1) == 0 }
+  line.box.change_timing(main_line, line.now)
+  expect line.run(300) == 0
+}
+
+test "back on the main line, messages look as old as before until the next exchange" {
+  var line = Line.new()
+  line.switch(5)
+  line.box.change_timing(Timing { ..standby, max_age: 12 }, line.now)
+  expect line.run(300) == 0
+
+  line.switch(1)
+  line.box.change_timing(main_line, line.now)
+  expect line.box.receive(line.cabinet.seal("go", line.now + 5000), line.now + 1) fails :stale(_)
+}
