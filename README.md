@@ -60,16 +60,18 @@ watchdog on that count, because a live link stays live if it stops.
 | `receiver.receive(frame, now)` | Returns the payload and its cycle, or fails with a `Rejection`. |
 | `receiver.state(now)` | Returns `:live` for `max_silence` cycles after the one in which a message was accepted, and then `:restrictive`. |
 | `receiver.deadline` | The first cycle in which it will be restrictive. It's 0 before the first delivery, and after `now` goes back. |
+| `receiver.change_timing(timing, now)` | Uses a new timing from here on, or fails with `Refusal.clock_went_back`. See Changing the timing. |
+| `receiver.timing` | The timing in use. |
 
 Silence counts from a message's arrival, so a command can be in force until `max_age + max_silence`
-cycles after its own.
+cycles after its own. That's the `max_age` when it arrived, and the `max_silence` in use.
 
 The receive window runs from `now - max_age` to `now + max_lead`, and each of those limits can be
 up to 65,535. A rejection is the first of these that applies.
 
 | Rejection | Meaning |
 |-|-|
-| `:clock_went_back` | `now` is less than one that you passed before. Here or in `state`, that makes the link restrictive until the next delivery. |
+| `:clock_went_back` | `now` is less than one that you passed before. In any call, that makes the link restrictive until the next delivery. |
 | `:too_short` | The frame has fewer than eight bytes. |
 | `:damaged` | The checks fit no route of the plan. |
 | `:wrong_receiver(route)` | It's a message for another station. |
@@ -121,9 +123,9 @@ stays down until a message that was sealed after the saved cycle arrives in the 
 
 **With `:nothing` saved,** a receiver can't know what came before, and only bars the cycles up to
 its first `now + max_lead`. If that's less than an earlier receiver's highest, because the count was
-set back or `max_lead` was lowered, a message can be delivered twice or out of order. So when a
-station that has already run begins to save, first store the highest `now + max_lead` that it ever
-reached, capped at 2^32 - 1.
+set back or `max_lead` is lower than one that it started with or was changed to, a message can be
+delivered twice or out of order. So when a station that has already run begins to save, first store
+the highest `now + max_lead` that it ever reached, capped at 2^32 - 1.
 
 ## Getting into step
 A `Receiver` needs its sender to keep the same count. A `SteppedReceiver` doesn't. Each end still
@@ -141,6 +143,7 @@ receiver then moves up to that, plus the cycles since it asked. Requests need no
 | `sender.reply(frame, now)` | Takes any frame. Returns the reply if it's a request on this route, or fails with a `Refusal`. |
 | `stepped.receive(frame, now)` | Takes any frame. Returns a delivery, or none for a reply that it accepts, or fails with a `Rejection`. |
 | `stepped.state(now)`, `stepped.deadline()` | As for a `Receiver`. A reply never makes the link live or postpones the deadline. |
+| `stepped.change_timing(timing, now)`, `stepped.timing()` | As for a `Receiver`. |
 | `stepped.last_in_step` | The last cycle in step, which is `step_life` after the latest request that was answered in time. It's none before the first reply, and after `now` goes back. |
 | `link_count(now)` | Any end's link count. It's an Int, since it never wraps. |
 
@@ -222,7 +225,44 @@ look younger than it is:**
 
 A restarted sender's first messages can also get lower cycles than its last ones before, and one of
 those could then be delivered after them. Short of the cases above, you can prevent that by sealing
-nothing for `max_age` cycles after a restart. Replying needn't wait.
+nothing for `max_age` cycles after a restart, taking the greatest that the receiver may be given.
+Replying needn't wait.
+
+## Changing the timing
+Either kind of receiver can take any new timing while it runs, any number of times. Here the signal
+box above falls back from a line of one cycle each way to one of three, and keeps its command.
+
+```stet
+main_line = Timing { max_age: 4, max_lead: 1, max_silence: 3 }
+standby = Timing { max_age: 8, max_lead: 1, max_silence: 6 }
+
+// When the route falls back to the standby line, and before the deadline:
+box.change_timing(standby, now)
+
+// When the main line is back:
+asked_at = now
+send(box.ask(now))
+
+// And in a later cycle, once that request or a later one has been answered. 100 is the step life.
+if box.last_in_step is some(last) and last >= asked_at + 100 {
+  box.change_timing(main_line, now)
+}
+```
+
+The wait is there because messages still look older by the standby line's trip until the next
+exchange. An ordinary receiver can tighten as soon as its messages come by the main line.
+
+- **The window** applies to every message that arrives from then on, whenever it was sealed, so one
+  that was stale or early may be delivered if it comes again. The new `max_age` also decides whether
+  a reply is late, even to an earlier request.
+- **The command in force** gets a new deadline, counted from its arrival. That may be later, earlier
+  or already past. But once the link is restrictive, no command is in force, and only a delivery
+  makes it live. So loosen the timing before the deadline.
+- **It isn't a restart.** The barred cycles, the link count, the step, the step life and the standing
+  requests stay. So does the order: if you lower `max_lead` after a message was delivered ahead of
+  the count, nothing more is delivered until a later cycle is in the window.
+- **If `now` has gone back,** the change is refused and the timing stays. As in any other call, that
+  makes the link restrictive, and ends the step and the requests.
 
 ## The wire
 A frame is `payload, CRC-32, CRC-32C`. Both are the standard CRCs of `payload, cycle, sender,
@@ -258,7 +298,13 @@ bench/main.stet times sealing a message and receiving it. On one core of a Xeon 
 together take about 35 ns for 8 or 64 bytes, 60 ns for 1 KB and 2 µs for 64 KB. Tracing a misrouted
 one takes about 10 ns more. A plan of a million routes is checked in 0.1 s.
 
+A receiver takes 24 KB whatever its timing, since it has to know a repeat in any window that it may
+be given. Setting that up takes about 15 µs, and a change of timing takes a few nanoseconds.
+
 ## What's proved
+All of this holds through any changes of timing, and a limit means the one in use unless it says
+otherwise.
+
 Of plans, senders and ordinary receivers:
 - A receiver's deliveries have strictly rising cycles, and an accepted frame is never accepted
   again, whatever arrives and whatever `now` is.
@@ -286,7 +332,7 @@ Of plans, senders and ordinary receivers:
 - The link is restrictive at first, once `now` is more than `max_silence` cycles past a delivery,
   and once `now` has gone back. In each case only a delivery ends that. Otherwise it's live.
 - A command is never in force more than `max_age + max_silence` cycles after its own, by the
-  receiver's count.
+  receiver's count and the `max_age` when it arrived.
 - However `now` jumps about, a delivery is never in force after `now` has changed more than
   `max_silence` times. If `now` stops changing, the receiver can't tell that time is passing.
 - A sender refuses to seal exactly the cycles that aren't later than its last, and those whose link
@@ -311,6 +357,14 @@ Of the exchange:
 - `reply` and a stepped receiver's `receive` and `state` never panic, and they and `ask` never
   allocate.
 
+Of a change of timing, for both kinds of receiver:
+- No message is delivered outside the window that's in use when it arrives.
+- The link is never live when the last delivery arrived more than the `max_silence` in use ago.
+  After a delivery, it's live until that first happens or `now` goes back, and no change revives it.
+- A change is refused exactly when `now` has gone back, and the timing then stays. Otherwise it sets
+  the timing, records `now`, moves the deadline of a command in force, and changes nothing else.
+- `change_timing` never panics or allocates.
+
 The proofs stop at whether a frame's checks fit. They show that a sealed frame's do, but not that a
 damaged one's don't, which a CRC can only make likely. They're about one receiver for a route at a
 time, and nothing stops you from making two.
@@ -331,6 +385,7 @@ time, and nothing stops you from making two.
 - The bytes of a request and a reply.
 - That the two loops bring the link up after reboots, that nothing is lost under a drift of 100 ppm,
   and what Getting into step says of round trips and of looking younger.
+- That the switch to a standby line and back keeps the link live.
 - That saving ahead, as under Restarts, keeps deliveries in order, and what it costs in writes and
   lost messages.
 - The text of each rejection and refusal.
@@ -338,6 +393,6 @@ time, and nothing stops you from making two.
   The proofs rely on that.
 - That the compiler refuses a call of `Receiver.new` that doesn't say what was saved.
 
-The whole link is also compared with a model, under loss, delay, repeats, damage, misrouting and
-restarts. So is the exchange, under loss, delay, repeats, restarts of either end and counts that
-jump.
+The whole link is also compared with a model, under loss, delay, repeats, damage, misrouting, restarts
+and changes of timing. So is the exchange, under loss, delay, repeats, restarts of either end,
+changes of timing and counts that jump.
