@@ -236,7 +236,6 @@ pub fn restarts_keep_the_order(route: Route, runs: [Run]) -> List<u32> {
     window_end = new_end
     for event in run.events {
       invariant every cycle in cycles { cycle <= receiver.newest_cycle }
-      invariant every cycle in cycles { cycle <= window_end }
 
       if handle(edit receiver, event) is some(cycle) { cycles.push(cycle) }
       window_end = max(window_end, Int(receiver.clock) + receiver.timing.max_lead)
@@ -317,7 +316,6 @@ pub fn rejections_do_not_keep_it_live(
   spec deadline = receiver.deadline
   for at, event in events {
     invariant receiver.is_silent() or receiver.deadline == now + receiver.timing.max_silence + 1
-    invariant has_a_change(events) or receiver.timing == old receiver.timing
     invariant receiver.deadline == deadline or goes_back(now, events) or has_a_change(events)
     invariant receiver.clock == now
       or any earlier in events[..at] { receiver.clock == earlier.now() }

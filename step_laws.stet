@@ -41,7 +41,6 @@ pub fn no_delivery_is_older_than_max_age(
     SteppedReceiver.new(plan, route, timing, started, saved, stepping.life, stepping.start_number)
   var now = started, sender_now = sender_started, in_use = timing
   for happening in happenings {
-    invariant identical(receiver.receiver.plan, plan) and receiver.receiver.route == route
     invariant receiver.timing() == in_use
 
     // Once a reply has been accepted, the sender's link count is never ahead of the receiver's.
