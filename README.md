@@ -258,9 +258,9 @@ exchange. An ordinary receiver can tighten as soon as its messages come by the m
 - **The command in force** gets a new deadline, counted from its arrival. That may be later, earlier
   or already past. But once the link is restrictive, no command is in force, and only a delivery
   makes it live. So loosen the timing before the deadline.
-- **It isn't a restart.** The barred cycles, the link count, the step, the step life and the standing
-  requests stay. So does the order: if you lower `max_lead` after a message was delivered ahead of
-  the count, nothing more is delivered until a later cycle is in the window.
+- **It isn't a restart.** The barred cycles, the link count, the step, the step life and the
+  standing requests stay. So does the order: if you lower `max_lead` after a message was delivered
+  ahead of the count, nothing more is delivered until a later cycle is in the window.
 - **If `now` has gone back,** the change is refused and the timing stays. As in any other call, that
   makes the link restrictive, and ends the step and the requests.
 
@@ -299,7 +299,7 @@ together take about 35 ns for 8 or 64 bytes, 60 ns for 1 KB and 2 µs for 64 KB.
 one takes about 10 ns more. A plan of a million routes is checked in 0.1 s.
 
 A receiver takes 24 KB whatever its timing, since it has to know a repeat in any window that it may
-be given. Setting that up takes about 15 µs, and a change of timing takes a few nanoseconds.
+be given. Making one in fresh memory takes about 15 µs, and a change of timing about 2 ns.
 
 ## What's proved
 All of this holds through any changes of timing, and a limit means the one in use unless it says
@@ -393,6 +393,6 @@ time, and nothing stops you from making two.
   The proofs rely on that.
 - That the compiler refuses a call of `Receiver.new` that doesn't say what was saved.
 
-The whole link is also compared with a model, under loss, delay, repeats, damage, misrouting, restarts
-and changes of timing. So is the exchange, under loss, delay, repeats, restarts of either end,
-changes of timing and counts that jump.
+The whole link is also compared with a model, under loss, delay, repeats, damage, misrouting,
+restarts and changes of timing. So is the exchange, under loss, delay, repeats, restarts of either
+end, changes of timing and counts that jump.
