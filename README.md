@@ -302,8 +302,14 @@ A receiver takes 24 KB whatever its timing, since it has to know a repeat in any
 be given. Making one in fresh memory takes about 15 µs, and a change of timing about 2 ns.
 
 ## What's proved
-All of this holds through any changes of timing, and a limit means the one in use unless it says
-otherwise.
+These rules hold through any changes of timing, and a limit means the one in use unless it says
+otherwise. They share three gaps:
+- **Damage.** It's proved that a sealed frame passes its checks. That a damaged one fails them is
+  only tested, since a CRC can only make that likely.
+- **Order and age go by cycle numbers,** and not by when a message was really sealed. If a sender
+  restarts, or its link count is ahead of the receiver's, an old message can pass for a new one.
+  See Getting into step. Only the exchange's first rule, below, is about real age.
+- **One receiver for a route at a time.** Nothing stops you from making two.
 
 Of plans, senders and ordinary receivers:
 - A receiver's deliveries have strictly rising cycles, and an accepted frame is never accepted
@@ -311,30 +317,31 @@ Of plans, senders and ordinary receivers:
 - If each start's saved cycle is at or above all that the station has acted on, it never acts on a
   message twice or out of order, through any number of restarts, with any count, timing or plan.
   Storing that cycle is the caller's job.
-- With nothing saved, deliveries stay in order through any number of restarts, with any change of
-  plan or timing, if none takes `now + max_lead` below a cycle that was delivered.
+- With nothing saved, deliveries stay in order through any number of restarts, as long as each
+  start's `now + max_lead` is at or above every cycle that was delivered before it.
 - A new receiver bars exactly the cycles up to the greater of the saved one and its first
   `now + max_lead`. A saved cycle never causes `:clock_went_back`, and never makes the link live.
-- An undamaged message on the receiver's route is delivered, with the payload and cycle that were
-  sealed, exactly when it's in the window and later than every cycle that was delivered or that's
-  barred after a start. One on another route of the plan is rejected, and that route is named. Both
-  suppose that `now` hasn't gone back.
+- Unless `now` has gone back, an undamaged message on the receiver's route is delivered exactly when
+  it's in the window, isn't barred, and is later than every earlier delivery. It comes with the
+  payload and the cycle that were sealed.
+- An undamaged message on another route of the plan is rejected. Unless `now` has gone back, the
+  rejection names that route.
 - An undamaged message from another cabinet to the same station is never accepted, or blamed on
   a third cabinet that sends there, even if its sender is missing from the plan.
-- The reason for every rejection is true of the route and cycle that the frame's checks fit. In
-  particular, `:repeated` is only given for a cycle that this receiver delivered, `:out_of_order`
-  for one that it didn't, and `:damaged` when it's no frame of the plan. After any history of
-  calls, an undamaged message of a listed route gets the first reason in the table that applies.
-- A plan is refused exactly when some frame could fit two of its entries, at any cycles, and
-  the refusal names two such entries. A sender or a receiver is made exactly for a listed route.
+- An undamaged frame of the plan is only rejected for a true reason, and is never called damaged.
+  For a message, that's the first reason in the table that applies. So `:repeated` is only given for
+  a cycle that this receiver delivered, and `:out_of_order` for one that it didn't.
+- A plan is refused exactly when one frame could pass for a message on two of its entries, at any
+  cycles. The refusal names two such entries.
+- A sender or a receiver can be made for any route in the plan, and for no other.
 - A rejection never postpones the deadline. Unless `now` went back, it changes nothing in the
   receiver but its record of `now`.
 - The link is restrictive at first, once `now` is more than `max_silence` cycles past a delivery,
   and once `now` has gone back. In each case only a delivery ends that. Otherwise it's live.
 - A command is never in force more than `max_age + max_silence` cycles after its own, by the
   receiver's count and the `max_age` when it arrived.
-- However `now` jumps about, a delivery is never in force after `now` has changed more than
-  `max_silence` times. If `now` stops changing, the receiver can't tell that time is passing.
+- However `now` jumps about, a command ends once `now` has changed more than `max_silence` times
+  since it arrived. If `now` stops changing, the receiver can't tell that time is passing.
 - A sender refuses to seal exactly the cycles that aren't later than its last, and those whose link
   count is past 2^32 - 1. It seals the others in its link count.
 - `receive` and `state` never panic, and they and `trailer` never allocate.
@@ -344,12 +351,15 @@ Of the exchange:
   message more than `max_age` cycles after it was sealed, however frames are lost, delayed or
   repeated. That supposes that none of the route's frames is left over from an earlier start.
 - No undamaged request, reply or message of the plan is taken for another kind or another route's.
-  Any end that turns one down gives a true reason, and never calls it damaged.
-- With a saved cycle at each start, nothing is acted on twice or out of the order of its cycles,
-  through any mix of ordinary and stepped starts, with any frames and any start numbers.
-- A stepped receiver delivers exactly the messages that arrive in step, in the window and later than
-  every cycle that was delivered or barred. It accepts exactly the replies that are neither unasked
-  nor late, and they move its link count, its step and its bar just as described above.
+  Any end that turns one down gives a true reason, and never calls it damaged. But for a stepped
+  receiver, it's only tested that the reason is the first that applies, and that a reply on its own
+  route is called late or unasked, and not stray.
+- With a saved cycle at each start, nothing is acted on twice or out of order, through any mix of
+  ordinary and stepped starts, with any frames and any start numbers.
+- Unless `now` has gone back, a stepped receiver delivers a message exactly when it arrives in step,
+  is in the window, isn't barred, and is later than every earlier delivery.
+- Unless `now` has gone back, it accepts exactly the replies on its route that are neither unasked
+  nor late. They set its link count, its step and its barred cycles as Getting into step says.
 - No mix of requests, replies and rejections makes the link live, or keeps it so past its deadline.
   A count that goes back ends the step and the requests, and makes the link restrictive.
 - An end asks or replies exactly when no refusal in the table applies. A sender's link count moves
@@ -364,10 +374,6 @@ Of a change of timing, for both kinds of receiver:
 - A change is refused exactly when `now` has gone back, and the timing then stays. Otherwise it sets
   the timing, records `now`, moves the deadline of a command in force, and changes nothing else.
 - `change_timing` never panics or allocates.
-
-The proofs stop at whether a frame's checks fit. They show that a sealed frame's do, but not that a
-damaged one's don't, which a CRC can only make likely. They're about one receiver for a route at a
-time, and nothing stops you from making two.
 
 ## What's only tested
 - That the checks are the standard CRC-32 and CRC-32C, against a version that goes a bit at a time.
