@@ -91,20 +91,48 @@ delivery that the station has acted on. **Store it before you act,** and pass it
 with the true count. No message is then acted on twice or out of order, whatever happens to the
 count, the timing or the plan.
 
-```stet
-// `load`, `store` and `act_on` are yours. `load` returns `:nothing` until the first `store`.
-var saved: Saved = load()
-var box = Receiver.new(plan, west, timing, now, saved)
+Here's a signal box that does so. Make one at each start, and call `run_cycle` in every cycle. The
+calls that this page doesn't define, such as `load`, `store`, `arrivals` and `act_on`, are yours.
+`load` returns `:nothing` until the first `store`. stations/stations.stet has all the code from here
+on, and the tests run it.
 
-// For each delivery:
-is_saved = saved is :cycle(cycle) and delivery.cycle <= cycle
-if not is_saved {
-  next: Saved = :cycle(delivery.cycle.saturating_add(ahead))
-  store(next)  // If this fails, don't act.
+```stet
+// Makes sure that the stored cycle is at or above this one. It fails if `store` does.
+fn save(edit saved: Saved, cycle: u32, ahead: u32) {
+  if saved is :cycle(stored) and cycle <= stored { return }
+  next: Saved = :cycle(cycle.saturating_add(ahead))
+  store(next)
   saved = next
 }
 
-act_on(delivery.payload)
+fn obey(delivery: Delivery, edit saved: Saved, ahead: u32) {
+  save(edit saved, delivery.cycle, ahead) catch problem {
+    report("{problem}")
+    return
+  }
+
+  act_on(delivery.payload)
+}
+
+pub data SignalBox { receiver: Receiver, saved: Saved, ahead: u32 }
+
+pub fn SignalBox.new(plan: Plan, route: Route, timing: Timing, now: u32, ahead: u32) -> SignalBox {
+  saved = load()
+  SignalBox { receiver: Receiver.new(plan, route, timing, now, saved), saved, ahead }
+}
+
+pub fn SignalBox.run_cycle(edit self, now: u32) {
+  for frame in arrivals() {
+    delivery = @receiver.receive(frame, now) catch rejection {
+      report("{rejection}")
+      continue
+    }
+
+    obey(delivery, edit @saved, @ahead)
+  }
+
+  if @receiver.state(now) is :restrictive { fall_back() }
+}
 ```
 
 Stop using the old receiver. A write that's cut short has to leave the old cycle or the new one, and
@@ -154,43 +182,61 @@ receiver then moves up to that, plus the cycles since it asked. Requests need no
 | `:clock_went_back` | A receiver's `now` is less than one that you passed before, or a sender's is less than one at which it has sealed or replied. |
 | `:out_of_cycles` | The link count is past 2^32 - 1. `seal` and `trailer` fail with this too. |
 
-Each station hands every frame to each of its ends. `arrivals`, `send` and the like are yours.
+Each station hands every frame to each of its ends. Here are a cabinet and a stepped box. On a line
+of one cycle each way, give the box `Timing { max_age: 4, max_lead: 1, max_silence: 3 }`.
 
 ```stet
-// The cabinet, at each start:
-var cabinet = Sender.new(plan, west)
+pub data Cabinet { sender: Sender }
 
-// And in every cycle:
-for frame in arrivals() {
-  reply = cabinet.reply(frame, now) catch _ { continue }  // Most frames are for another end.
-  send(reply)
+pub fn Cabinet.new(plan: Plan, route: Route) -> Cabinet {
+  Cabinet { sender: Sender.new(plan, route) }
 }
 
-send(cabinet.seal(command(), now))
-```
-```stet
-// The signal box, at each start. No earlier start on the route may have had this start number, so
-// store a count of starts before you ask, or draw 64 truly random bits.
-timing = Timing { max_age: 4, max_lead: 1, max_silence: 3 }
-start_number = next_start()
-var box = SteppedReceiver.new(plan, west, timing, now, load(), step_life: 100, start_number)
-
-// And in every cycle:
-for frame in arrivals() {
-  heard = box.receive(frame, now) catch rejection {
-    report(rejection)
-    continue
+pub fn Cabinet.run_cycle(edit self, now: u32) {
+  for frame in arrivals() {
+    reply = @sender.reply(frame, now) catch _ { continue }  // Most frames are for another end.
+    send(reply)
   }
 
-  delivery = heard else continue  // It was a reply.
-  save(delivery.cycle)            // As under Restarts. If this fails, don't act.
-  act_on(delivery.payload)
+  send(@sender.seal(command(), now))
+}
+```
+```stet
+const step_life = 100
+
+pub data SteppedBox { receiver: SteppedReceiver, saved: Saved, ahead: u32 }
+
+pub fn SteppedBox.new(
+  plan: Plan,
+  route: Route,
+  timing: Timing,
+  now: u32,
+  ahead: u32,
+) -> SteppedBox {
+  // No earlier start on the route may have had this start number, so store a count of starts
+  // before you ask, or draw 64 truly random bits.
+  start_number = next_start()
+  saved = load()
+  receiver = SteppedReceiver.new(plan, route, timing, now, saved, step_life, start_number)
+  SteppedBox { receiver, saved, ahead }
 }
 
-is_restrictive = box.state(now) is :restrictive
-if is_restrictive { fall_back() }
-if is_restrictive or now % 25 == 0 {
-  { send(box.ask(now)) } catch refusal { report(refusal) }
+pub fn SteppedBox.run_cycle(edit self, now: u32) {
+  for frame in arrivals() {
+    heard = @receiver.receive(frame, now) catch rejection {
+      report("{rejection}")
+      continue
+    }
+
+    delivery = heard else continue  // It was a reply.
+    obey(delivery, edit @saved, @ahead)
+  }
+
+  is_restrictive = @receiver.state(now) is :restrictive
+  if is_restrictive { fall_back() }
+  if is_restrictive or now % 25 == 0 {
+    { send(@receiver.ask(now)) } catch refusal { report("{refusal}") }
+  }
 }
 ```
 
@@ -229,23 +275,34 @@ nothing for `max_age` cycles after a restart, taking the greatest that the recei
 Replying needn't wait.
 
 ## Changing the timing
-Either kind of receiver can take any new timing while it runs, any number of times. Here the signal
-box above falls back from a line of one cycle each way to one of three, and keeps its command.
+Either kind of receiver can take any new timing while it runs, any number of times. Here the
+stepped box above falls back to a slower line, and keeps its command. For three cycles each way,
+`standby` could be `Timing { max_age: 8, max_lead: 1, max_silence: 6 }`.
 
 ```stet
-main_line = Timing { max_age: 4, max_lead: 1, max_silence: 3 }
-standby = Timing { max_age: 8, max_lead: 1, max_silence: 6 }
+pub data Switch { main_line: Timing, standby: Timing, back_at: u32? = none }
 
-// When the route falls back to the standby line, and before the deadline:
-box.change_timing(standby, now)
+// Call this when the route falls back to the standby line, and before the deadline.
+pub fn Switch.to_standby(edit self, edit box: SteppedBox, now: u32) {
+  @back_at = none
+  box.receiver.change_timing(@standby, now)
+}
 
-// When the main line is back:
-asked_at = now
-send(box.ask(now))
+// Call this when the main line is back.
+pub fn Switch.to_main_line(edit self, edit box: SteppedBox, now: u32) {
+  @back_at = now
+  send(box.receiver.ask(now))
+}
 
-// And in a later cycle, once that request or a later one has been answered. 100 is the step life.
-if box.last_in_step is some(last) and last >= asked_at + 100 {
-  box.change_timing(main_line, now)
+// Call this in every cycle, after the box's own `run_cycle`.
+pub fn Switch.run_cycle(edit self, edit box: SteppedBox, now: u32) {
+  back_at = @back_at else return
+
+  // Wait until that request or a later one has been answered.
+  if box.receiver.last_in_step is some(last) and last >= back_at + step_life {
+    box.receiver.change_timing(@main_line, now)
+    @back_at = none
+  }
 }
 ```
 

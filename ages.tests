@@ -1,0 +1,66 @@
+// What README.md says can make a message look younger than it is.
+import ./unsent { Plan, Route, Saved, Sender, SteppedReceiver, Timing }
+
+const west = Route { sender: 11, receiver: 1 }
+
+fn new_sender() -> Sender { Sender.new(Plan.new([west]), west) }
+
+fn new_receiver(now: u32, saved: Saved, start_number: u64) -> SteppedReceiver {
+  timing = Timing { max_age: 4, max_lead: 1, max_silence: 3 }
+  SteppedReceiver.new(Plan.new([west]), west, timing, now, saved, 100, start_number)
+}
+
+test "a sender that restarts ahead looks young, until one of its replies is accepted" {
+  var sender = new_sender(), receiver = new_receiver(0, :nothing, 7)
+  expect receiver.receive(sender.reply(receiver.ask(10), 10), 10) is none
+  sender = new_sender()
+  held = sender.seal("go", 50)  // The receiver's count is 20.
+  if each(true, false) {
+    expect receiver.receive(held, 50)?.cycle == 50
+  } else {
+    expect receiver.receive(sender.reply(receiver.ask(25), 55), 25) is none
+    expect receiver.receive(held, 50) fails :stale(50)
+  }
+}
+
+test "so does one that hears a request from before the receiver's restart" {
+  var sender = new_sender(), receiver = new_receiver(50, :nothing, 7)
+  old_request = receiver.ask(50)
+  receiver = new_receiver(0, :nothing, 8)
+  expect receiver.receive(sender.reply(receiver.ask(10), 10), 10) is none
+  expect sender.reply(old_request, 20) succeeds
+  held = sender.seal("go", 20)
+  if each(true, false) {
+    expect receiver.receive(held, 50)?.cycle == 50
+  } else {
+    expect receiver.receive(sender.reply(receiver.ask(25), 25), 25) is none
+    expect receiver.receive(held, 50) fails :stale(50)
+  }
+}
+
+test "an old sender's message that's ahead of both new counts is delivered when they get there" {
+  var sender = new_sender()
+  held = sender.seal("go", 90)
+  sender = new_sender()
+  var receiver = new_receiver(0, :cycle(40), 8)
+  expect receiver.receive(sender.reply(receiver.ask(45), 45), 45) is none
+  expect receiver.receive(held, 50)?.cycle == 90
+}
+
+test "an old sender's message can follow a new one's, unless that waits for max_age cycles" {
+  var sender = new_sender(), receiver = new_receiver(0, :nothing, 7)
+  expect receiver.receive(sender.reply(receiver.ask(10), 10), 10) is none
+  slow_request = receiver.ask(17)
+  held = sender.seal("go", 20)
+
+  // It restarts when the receiver's count is 20.
+  sender = new_sender()
+  expect sender.reply(slow_request, 0) succeeds
+  if each(true, false) {
+    expect receiver.receive(sender.seal("stop", 1), 21)?.cycle == 18
+    expect receiver.receive(held, 22)?.cycle == 20
+  } else {
+    expect receiver.receive(sender.seal("stop", 5), 25)?.cycle == 22
+    expect receiver.receive(held, 25) fails :stale(20)
+  }
+}

@@ -1,0 +1,118 @@
+// The stations that README.md prints. Users copy them, so a test checks that all the code below the
+// imports is the same in both places.
+import unsent { Delivery, Plan, Receiver, Route, Saved, Sender, SteppedReceiver, Timing }
+import ./site { act_on, arrivals, command, fall_back, load, next_start, report, send, store }
+
+// Makes sure that the stored cycle is at or above this one. It fails if `store` does.
+fn save(edit saved: Saved, cycle: u32, ahead: u32) {
+  if saved is :cycle(stored) and cycle <= stored { return }
+  next: Saved = :cycle(cycle.saturating_add(ahead))
+  store(next)
+  saved = next
+}
+
+fn obey(delivery: Delivery, edit saved: Saved, ahead: u32) {
+  save(edit saved, delivery.cycle, ahead) catch problem {
+    report("{problem}")
+    return
+  }
+
+  act_on(delivery.payload)
+}
+
+pub data SignalBox { receiver: Receiver, saved: Saved, ahead: u32 }
+
+pub fn SignalBox.new(plan: Plan, route: Route, timing: Timing, now: u32, ahead: u32) -> SignalBox {
+  saved = load()
+  SignalBox { receiver: Receiver.new(plan, route, timing, now, saved), saved, ahead }
+}
+
+pub fn SignalBox.run_cycle(edit self, now: u32) {
+  for frame in arrivals() {
+    delivery = @receiver.receive(frame, now) catch rejection {
+      report("{rejection}")
+      continue
+    }
+
+    obey(delivery, edit @saved, @ahead)
+  }
+
+  if @receiver.state(now) is :restrictive { fall_back() }
+}
+
+pub data Cabinet { sender: Sender }
+
+pub fn Cabinet.new(plan: Plan, route: Route) -> Cabinet {
+  Cabinet { sender: Sender.new(plan, route) }
+}
+
+pub fn Cabinet.run_cycle(edit self, now: u32) {
+  for frame in arrivals() {
+    reply = @sender.reply(frame, now) catch _ { continue }  // Most frames are for another end.
+    send(reply)
+  }
+
+  send(@sender.seal(command(), now))
+}
+
+const step_life = 100
+
+pub data SteppedBox { receiver: SteppedReceiver, saved: Saved, ahead: u32 }
+
+pub fn SteppedBox.new(
+  plan: Plan,
+  route: Route,
+  timing: Timing,
+  now: u32,
+  ahead: u32,
+) -> SteppedBox {
+  // No earlier start on the route may have had this start number, so store a count of starts
+  // before you ask, or draw 64 truly random bits.
+  start_number = next_start()
+  saved = load()
+  receiver = SteppedReceiver.new(plan, route, timing, now, saved, step_life, start_number)
+  SteppedBox { receiver, saved, ahead }
+}
+
+pub fn SteppedBox.run_cycle(edit self, now: u32) {
+  for frame in arrivals() {
+    heard = @receiver.receive(frame, now) catch rejection {
+      report("{rejection}")
+      continue
+    }
+
+    delivery = heard else continue  // It was a reply.
+    obey(delivery, edit @saved, @ahead)
+  }
+
+  is_restrictive = @receiver.state(now) is :restrictive
+  if is_restrictive { fall_back() }
+  if is_restrictive or now % 25 == 0 {
+    { send(@receiver.ask(now)) } catch refusal { report("{refusal}") }
+  }
+}
+
+pub data Switch { main_line: Timing, standby: Timing, back_at: u32? = none }
+
+// Call this when the route falls back to the standby line, and before the deadline.
+pub fn Switch.to_standby(edit self, edit box: SteppedBox, now: u32) {
+  @back_at = none
+  box.receiver.change_timing(@standby, now)
+}
+
+// Call this when the main line is back.
+pub fn Switch.to_main_line(edit self, edit box: SteppedBox, now: u32) {
+  @back_at = now
+  send(box.receiver.ask(now))
+}
+
+// Call this in every cycle, after the box's own `run_cycle`.
+pub fn Switch.run_cycle(edit self, edit box: SteppedBox, now: u32) {
+  back_at = @back_at else return
+
+  // Wait until that request or a later one has been answered.
+  if box.receiver.last_in_step is some(last) and last >= back_at + step_life {
+    box.receiver.change_timing(@main_line, now)
+    @back_at = none
+  }
+}
