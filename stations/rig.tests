@@ -15,6 +15,8 @@ pub data FakeSite {
   outbox: List<List<u8>> = [],
   stored: Saved = :nothing,
   is_store_broken: Bool = false,
+  // Whether a store has failed since the last command was acted on.
+  has_missed_a_save: Bool = false,
   starts: u64 = 0,
   // What a cabinet has to send, and the command that's in force at a box.
   order: Text = "go",
@@ -27,7 +29,11 @@ pub FakeSite is Site {
   fn load(self) -> Saved { @stored }
 
   fn store(edit self, saved: Saved) {
-    if @is_store_broken { fail StoreFailed {} }
+    if @is_store_broken {
+      @has_missed_a_save = true
+      fail StoreFailed {}
+    }
+
     @stored = saved
   }
 
@@ -37,7 +43,12 @@ pub FakeSite is Site {
   }
 
   fn command(self) -> List<u8> { copy @order.bytes }
-  fn act_on(edit self, command: [u8]) { @signal = command.utf8_lossy() }
+
+  fn act_on(edit self, command: [u8]) {
+    @signal = command.utf8_lossy()
+    @has_missed_a_save = false
+  }
+
   fn fall_back(edit self) { @signal = none }
   fn report(self, _problem: Str) {}
 }
