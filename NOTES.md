@@ -34,6 +34,11 @@
 10. No message is delivered outside the window that's in use when it arrives.
 11. The link is never live when the last delivery arrived more than the `max_silence` in use ago.
 
+For stations that follow README.md:
+
+12. A command never stays in force once a later delivery couldn't be saved. The box falls back in
+    that cycle, and stays so until it acts on a later one.
+
 ## Other rules
 - `max_age` and `max_lead` may each be up to 65,535, though a wide window lets more damage pass.
   With a `max_lead` of 20,000, a burst of 37 bits can be delivered as a later cycle, and true

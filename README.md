@@ -28,7 +28,7 @@ fn main() {
       continue
     }
 
-    // Store `delivery.cycle` here, before you act on it. See Restarts.
+    // Store `delivery.cycle` before you act on it, and fall back if that fails. See Restarts.
     Console.print("delivered: {delivery.payload.utf8_lossy()}")
   }
 
@@ -107,6 +107,7 @@ fn save(edit saved: Saved, cycle: u32, ahead: u32) {
 
 fn obey(delivery: Delivery, edit saved: Saved, ahead: u32) {
   save(edit saved, delivery.cycle, ahead) catch problem {
+    fall_back()  // This delivery has replaced the command in force, and keeps the link live.
     report("{problem}")
     return
   }
@@ -134,6 +135,9 @@ pub fn SignalBox.run_cycle(edit self, now: u32) {
   if @receiver.state(now) is :restrictive { fall_back() }
 }
 ```
+
+**If a save fails, fall back** in that cycle, and stay so until you act on a later delivery. `state`
+won't tell you to, since the link is still live. So `fall_back` has to last until the next `act_on`.
 
 Stop using the old receiver. A write that's cut short has to leave the old cycle or the new one, and
 storage that can't be read isn't `:nothing`. All that goes for a stepped receiver too, but the rest
@@ -448,6 +452,7 @@ Of a change of timing, for both kinds of receiver:
 - The bytes of a request and a reply.
 - That the two loops bring the link up after reboots, that nothing is lost under a drift of 100 ppm,
   and what Getting into step says of round trips and of looking younger.
+- That either kind of box falls back when a save fails, until it acts on a later delivery.
 - That the switch to a standby line and back keeps the link live.
 - That saving ahead, as under Restarts, keeps deliveries in order, and what it costs in writes and
   lost messages.

@@ -66,7 +66,8 @@ Rejection is Shown {
 // The payload borrows from the frame.
 pub data Delivery { cycle: u32, payload: [u8] }
 
-// The last delivery may only be acted on while the link is live.
+// The last delivery may only be acted on while the link is live. An earlier one never may, even if
+// the last couldn't be saved.
 pub type State = live | restrictive
 
 // It's unique because a copy would accept each message a second time.

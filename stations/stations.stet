@@ -13,6 +13,7 @@ fn save(edit saved: Saved, cycle: u32, ahead: u32) {
 
 fn obey(delivery: Delivery, edit saved: Saved, ahead: u32) {
   save(edit saved, delivery.cycle, ahead) catch problem {
+    fall_back()  // This delivery has replaced the command in force, and keeps the link live.
     report("{problem}")
     return
   }
