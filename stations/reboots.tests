@@ -11,3 +11,48 @@ test "the loops bring the link up within ten cycles of any reboot, and keep it u
     if time % 301 >= 10 { expect rig.is_live }
   }
 }
+
+// The cabinet has just restarted. The held frame arrives `wait` cycles from now, ahead of any
+// other.
+fn expect_stop_to_stay(edit rig: Rig, held: [u8], wait: Int) {
+  rig.world.cabinet_site.order = "stop"
+  rig.world.box_site.acted_on = []
+  for cycle in 0..130 {
+    if cycle == wait { rig.world.box_site.inbox.push(copy held) }
+    rig.step()
+    if cycle >= 10 { expect rig.world.box_site.signal == "stop" }
+  }
+
+  acted_on = rig.world.box_site.acted_on
+  expect not acted_on[try acted_on.find("stop")..].has("go")
+}
+
+test "case 2: a held message doesn't follow a newer one after both ends restart" {
+  cabinet_site = FakeSite { now: 0, ahead: u32(each(0, 1000)) }
+  var rig = Rig.new(Setup { box_site: FakeSite { now: 0, ahead: 0 }, cabinet_site })
+  _ = rig.run_to(41)
+  while rig.time <= 90 {
+    rig.world.to_box.frames = []
+    rig.step()
+  }
+
+  held = rig.world.to_box.hold_up()
+  rig.lose_frames()
+  rig.restart_box(now: 0)
+  rig.restart_cabinet(now: 0)
+  expect_stop_to_stay(edit rig, held, wait: each(0..=110))
+  expect not rig.world.box_site.acted_on.has("go")
+}
+
+test "case 3: nor after just the cabinet restarts" {
+  var rig = Rig.new(Setup { cabinet_site: FakeSite { now: 5000, ahead: u32(each(0, 1000)) } })
+  for lost in 88..=89 {
+    _ = rig.run_to(lost)
+    _ = rig.world.to_box.hold_up()
+  }
+
+  rig.step()
+  held = rig.world.to_box.hold_up()
+  rig.restart_cabinet(now: 5089)
+  expect_stop_to_stay(edit rig, held, wait: each(92..=200) - 91)
+}

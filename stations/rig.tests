@@ -21,6 +21,7 @@ pub data FakeSite {
   // What a cabinet has to send, and the command that's in force at a box.
   order: Text = "go",
   signal: Text? = none,
+  acted_on: List<Text> = [],
 }
 
 pub FakeSite is Site {
@@ -46,6 +47,7 @@ pub FakeSite is Site {
 
   fn act_on(edit self, command: [u8]) {
     @signal = command.utf8_lossy()
+    @acted_on.push(command.utf8_lossy())
     @has_missed_a_save = false
   }
 
@@ -65,6 +67,9 @@ fn Wire.arrivals(edit self, time: Int) -> List<List<u8>> {
   @frames.retain(((at, _)) => at > time)
   arrived
 }
+
+// Takes off the line the frame that was sent last.
+pub fn Wire.hold_up(edit self) -> List<u8> { (@frames.pop() else panic("nothing was sent")).1 }
 
 pub type Kind = ordinary | stepped
 
