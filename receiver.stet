@@ -1,5 +1,5 @@
 // The receiving end of a route.
-part laws, reasons, step_laws, stepped, timing_laws
+part laws, reasons, sender_laws, step_laws, stepped, timing_laws
 
 import ./checks { Residue, checks_size, cycle_of, senders_differ }
 import ./exchange {

@@ -1,5 +1,5 @@
 // README.md's stations, through restarts of either end.
-import ./rig { FakeSite, Rig, Setup }
+import ./rig { FakeSite, Kind, Rig, Setup }
 
 test "the loops bring the link up within ten cycles of any reboot, and keep it up" {
   var rig = Rig.new(Setup { cabinet_site: FakeSite { now: u32(each(0, 5000)) }, is_shared: true })
@@ -55,4 +55,48 @@ test "case 3: nor after just the cabinet restarts" {
   held = rig.world.to_box.hold_up()
   rig.restart_cabinet(now: 5089)
   expect_stop_to_stay(edit rig, held, wait: each(92..=200) - 91)
+}
+
+type Count = u32 where it <= 40
+type Ahead = u32 where it <= 20
+type Cycles = Int where 1 <= it <= 12
+
+type Upset =
+  | restart_cabinet(Count)
+  | restart_box(Count)
+  | restart_both(Count)
+  | outage
+  | cabinet_cannot_save
+  | box_cannot_save
+  | calm
+
+test "the box acts on commands in the order of their sealing, through any restarts" (
+  kind: Kind,
+  box_ahead: Ahead,
+  cabinet_ahead: Ahead,
+  upsets: List<(Upset, Cycles)>,
+) {
+  box_site = FakeSite { now: 0, ahead: box_ahead }
+  var rig =
+    Rig.new(Setup { kind, box_site, cabinet_site: FakeSite { now: 0, ahead: cabinet_ahead } })
+  var held = List<List<u8>>()
+  for (upset, cycles) in upsets + [(:calm, 12), (:calm, 12)] {
+    if upset is :restart_cabinet(now) | :restart_both(now) { rig.restart_cabinet(now) }
+    if upset is :restart_box(now) | :restart_both(now) { rig.restart_box(now) }
+    rig.world.cabinet_site.is_store_broken = upset is :cabinet_cannot_save
+    rig.world.box_site.is_store_broken = upset is :box_cannot_save
+    for _ in 0..cycles {
+      // Each command says when it was sealed. The latest frames that an outage held up come again
+      // in every later cycle, so none misses its chance.
+      rig.world.cabinet_site.order = rig.time.zero_pad(6)
+      if upset is not :outage { rig.world.box_site.inbox.extend(held.last_items(20)) }
+      rig.step()
+      if upset is :outage {
+        for (_, frame) in replace(edit rig.world.to_box.frames, []) { held.push(frame) }
+      }
+    }
+  }
+
+  acted_on = rig.world.box_site.acted_on
+  for i in 1..acted_on.size { expect acted_on[i - 1] < acted_on[i] }
 }
