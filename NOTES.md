@@ -9,7 +9,7 @@
 1. A receiver never accepts an undamaged message twice, or after a later one, in cycles 0 to
    2^32 - 1. Given a saved cycle at each start, none is acted on twice or out of order through any
    number of exchanges and restarts of either end, whatever happens to the count, the timing or the
-   plan. "Later" and "out of order" mean by cycle, and not by when a message was sealed.
+   plan. "Later" and "out of order" mean by cycle. Rule 13 is about when a message was sealed.
 2. A message that's damaged, from the wrong cabinet, for another cabinet or outside the receive
    window is never acted on, short of a chance match of both checks. The checks cover the payload's
    size too. Requests and replies are guarded as well as messages are.
@@ -38,6 +38,8 @@ For stations that follow README.md:
 
 12. A command never stays in force once a later delivery couldn't be saved. The box falls back in
     that cycle, and stays so until it acts on a later one.
+13. The box never acts on a command that was sealed before one that it has already acted on, through
+    any restarts of either end. For that, a sender never seals a cycle up to its saved one.
 
 ## Other rules
 - `max_age` and `max_lead` may each be up to 65,535, though a wide window lets more damage pass.
@@ -57,12 +59,15 @@ For stations that follow README.md:
   chance of one in 2^32 of clashing with each route that is. Its requests and replies have that
   chance wherever it goes. If it's a listed route but for 0x4c494e4b xored into its sender, its
   24-byte messages in cycles 1 and 2 pass for that route's request and reply.
-- A new sender doesn't know which cycles the last one sealed. If it seals one again, at most one of
-  the two messages is delivered, even if their payloads differ. The other is called a repeat.
+- With nothing saved, a new sender doesn't know which cycles the last one sealed. If it seals one
+  again, at most one of the two messages is delivered, even if their payloads differ. The other is
+  called a repeat.
+- A cabinet that can't save sends no messages, so its box falls back by silence. It still replies.
 - A payload may be empty, and a station may have a route to itself. Avoid route 0 to 0, whose empty
   message in the last cycle is eight bytes of 0xff, just like a line that's stuck high.
 - With an exchange, a count that's far in the future by mistake spreads to the other end. To undo
-  that, restart both ends with new station numbers, since frames with that count may still be about.
+  that, restart both ends with new station numbers, since both may have saved that count, and frames
+  with it may still be about.
 - A reply whose count is below the receiver's first link count is unasked, since no request of this
   start could have had it. So rule 1 holds even if a start number is used twice.
 - A reply that's both unasked and late is called unasked. One that's accepted after more than the

@@ -15,12 +15,14 @@ fn main() {
   east = Route { sender: 12, receiver: 1 }
   plan = Plan.new([west, east])  // This fails if two routes could be confused.
 
-  var west_cabinet = Sender.new(plan, west), east_cabinet = Sender.new(plan, east)
   timing = Timing { max_age: 2, max_lead: 0, max_silence: 3 }
 
-  // This is the route's first start. At a later one, pass the `:cycle(n)` that you stored.
+  // This is each end's first start. At a later one, pass the `:cycle(n)` that it stored.
+  var west_cabinet = Sender.new(plan, west, saved: :nothing)
+  var east_cabinet = Sender.new(plan, east, saved: :nothing)
   var box = Receiver.new(plan, west, timing, now: 0, saved: :nothing)
 
+  // Store a message's cycle before you send it. See Restarts.
   frame = west_cabinet.seal("go", 1)
   for arrival in [frame, frame, east_cabinet.seal("go", 1)] {
     delivery = box.receive(arrival, now: 1) catch rejection {
@@ -53,10 +55,10 @@ watchdog on that count, because a live link stays live if it stops.
 | Call | What it does |
 |-|-|
 | `Plan.new(routes)` | Checks a network's routes. List them all, since only a listed route can be recognized. |
-| `Sender.new(plan, route)` | Makes the sending end of a route. |
-| `sender.seal(payload, cycle)` | Returns a frame. Each cycle has to be later than the last. |
+| `Sender.new(plan, route, saved)` | Makes the sending end of a route. `saved` is a `Saved`: `:cycle(n)`, or `:nothing` if you leave it out. |
+| `sender.seal(payload, cycle)` | Returns a frame. Each cycle has to be later than the last, and than the saved one, or it fails with `CycleUsed`. |
 | `sender.trailer(payload, cycle)` | The same, but returns just the eight bytes, for your own buffer. |
-| `Receiver.new(plan, route, timing, now, saved)` | Makes the receiving end. It listens to one route, and starts out restrictive. `saved` is a `Saved`: `:cycle(n)` or `:nothing`. |
+| `Receiver.new(plan, route, timing, now, saved)` | Makes the receiving end. It listens to one route, and starts out restrictive. |
 | `receiver.receive(frame, now)` | Returns the payload and its cycle, or fails with a `Rejection`. |
 | `receiver.state(now)` | Returns `:live` for `max_silence` cycles after the one in which a message was accepted, and then `:restrictive`. |
 | `receiver.deadline` | The first cycle in which it will be restrictive. It's 0 before the first delivery, and after `now` goes back. |
@@ -86,15 +88,19 @@ up to 65,535. A rejection is the first of these that applies.
 | `:out_of_order(cycle)` | That cycle hasn't been delivered, but a later one has. |
 
 ## Restarts
-The package stores nothing, so keep a saved cycle for each route. That's any cycle at or above every
-delivery that the station has acted on. **Store it before you act,** and pass it at every start,
-with the true count. No message is then acted on twice or out of order, whatever happens to the
-count, the timing or the plan.
+The package stores nothing, so keep a saved cycle at each end of each route, and pass it at every
+start, with the true count.
+- A box's is any cycle at or above every delivery that it has acted on. **Store it before you act.**
+  No message is then acted on twice or out of the order of its cycles, whatever happens to the
+  count, the timing or the plan.
+- A cabinet's is any cycle at or above every message that it has sent. **Store it before you send.**
+  Its cycles then rise through all of its restarts, so the box never acts on a command that was
+  sealed before one that it has already acted on.
 
-Here's a signal box that does so. Make one at each start, and call `run_cycle` in every cycle. The
-calls that this page doesn't define, such as `load`, `store`, `arrivals` and `act_on`, are yours.
-`load` returns `:nothing` until the first `store`. stations/stations.stet has all the code from here
-on, and the tests run it.
+Here are a signal box and a cabinet that do so. Make one at each start, and call its `run_cycle` in
+every cycle. The calls that this page doesn't define, such as `load`, `store`, `arrivals` and
+`act_on`, are yours. `load` returns `:nothing` until the first `store`. stations/stations.stet has
+all the code from here on, and the tests run it.
 
 ```stet
 // Makes sure that the stored cycle is at or above this one. It fails if `store` does.
@@ -135,18 +141,46 @@ pub fn SignalBox.run_cycle(edit self, now: u32) {
   if @receiver.state(now) is :restrictive { fall_back() }
 }
 ```
+```stet
+pub data Cabinet { sender: Sender, saved: Saved, ahead: u32 }
+
+pub fn Cabinet.new(plan: Plan, route: Route, ahead: u32) -> Cabinet {
+  saved = load()
+  Cabinet { sender: Sender.new(plan, route, saved), saved, ahead }
+}
+
+pub fn Cabinet.run_cycle(edit self, now: u32) {
+  for frame in arrivals() {
+    reply = @sender.reply(frame, now) catch _ { continue }  // Most frames are for another end.
+    send(reply)
+  }
+
+  {
+    message = @sender.seal(command(), now)
+    save(edit @saved, u32(@sender.link_count(now)), @ahead)  // If this fails, nothing is sent.
+    send(message)
+  } catch problem {
+    report("{problem}")
+  }
+}
+```
 
 **If a save fails, fall back** in that cycle, and stay so until you act on a later delivery. `state`
 won't tell you to, since the link is still live. So `fall_back` has to last until the next `act_on`.
 
-Stop using the old receiver. A write that's cut short has to leave the old cycle or the new one, and
-storage that can't be read isn't `:nothing`. All that goes for a stepped receiver too, but the rest
-of this section is about an ordinary one. That bars every cycle up to the greater of the saved one
-and its first `now + max_lead`, and no others.
+Stop using the old sender or receiver. A write that's cut short has to leave the old cycle or the
+new one, and storage that can't be read isn't `:nothing`. When a cabinet that has already run begins
+to save, first store the highest link count that it ever reached.
 
-**To spare flash memory,** save well ahead. With an `ahead` of 0, that code writes for every
-delivery, and with 1,000, at most once in 1,001 cycles. The price is that after a restart, the link
-stays down until a message that was sealed after the saved cycle arrives in the window.
+All that goes for a stepped receiver too, but the rest of this section is about an ordinary one.
+That bars every cycle up to the greater of the saved one and its first `now + max_lead`, and no
+others. Its cabinet seals nothing until the count is past the cabinet's saved cycle. Saving keeps
+the order, but not the age: if the box's count is set back, a message from before that's held up is
+delivered if it arrives as the count passes its cycle, however old it is, unless it's barred.
+
+**To spare flash memory,** save well ahead. With an `ahead` of 0, a station writes for every
+message, and with 1,000, at most once in 1,001 cycles. The price is that after either end restarts,
+the link stays down until a message that was sealed after its saved cycle arrives in the window.
 - If the counts keep going, that loses the messages of up to `ahead` cycles after the last delivery.
   At ten cycles a second, 1,000 ahead can keep the link down for about 100 seconds.
 - If a count is set back, the link is also down while it climbs again. From 0, that takes as long as
@@ -165,8 +199,9 @@ takes your own count, and adds a shift that never shrinks, which gives its *link
 are sealed in the sender's link count, and the window, a delivery's cycle and the saved cycle are in
 the receiver's. Silence, the deadline and the step follow the receiver's own count.
 
-The receiver asks, and the sender moves up to the request's count and replies with its own. The
-receiver then moves up to that, plus the cycles since it asked. Requests need no route of their own.
+The receiver asks. The sender moves up to the request's count, and past its own saved cycle, and
+replies with its link count. The receiver then moves up to that, plus the cycles since it asked.
+Requests need no route of their own.
 
 | Call | What it does |
 |-|-|
@@ -184,27 +219,11 @@ receiver then moves up to that, plus the cycles since it asked. Requests need no
 | `:too_short`, `:damaged` | As for a receiver. |
 | `:stray_message(route)`, `:stray_request(route)`, `:stray_reply(route)` | The frame is intact, but isn't for this sender. |
 | `:clock_went_back` | A receiver's `now` is less than one that you passed before, or a sender's is less than one at which it has sealed or replied. |
-| `:out_of_cycles` | The link count is past 2^32 - 1. `seal` and `trailer` fail with this too. |
+| `:out_of_cycles` | The link count is past 2^32 - 1, or a reply would take it there. `seal` and `trailer` fail with this too. |
 
-Each station hands every frame to each of its ends. Here are a cabinet and a stepped box. On a line
-of one cycle each way, give the box `Timing { max_age: 4, max_lead: 1, max_silence: 3 }`.
+Each station hands every frame to each of its ends. The cabinet is the one under Restarts, and here's
+the box. On a line of one cycle each way, give it `Timing { max_age: 4, max_lead: 1, max_silence: 3 }`.
 
-```stet
-pub data Cabinet { sender: Sender }
-
-pub fn Cabinet.new(plan: Plan, route: Route) -> Cabinet {
-  Cabinet { sender: Sender.new(plan, route) }
-}
-
-pub fn Cabinet.run_cycle(edit self, now: u32) {
-  for frame in arrivals() {
-    reply = @sender.reply(frame, now) catch _ { continue }  // Most frames are for another end.
-    send(reply)
-  }
-
-  send(@sender.seal(command(), now))
-}
-```
 ```stet
 const step_life = 100
 
@@ -259,24 +278,21 @@ Ages are in whole cycles, so allow one more if the two ends' cycles don't begin 
 vary, each exchange can push both link counts ahead by the difference, which uses cycles up sooner.
 
 **After a restart,** a stepped receiver bars the cycles up to the count in the first reply that it
-accepts, and no others. That's never below the saved cycle, and the sender jumps there, so saving
-ahead uses up cycles but doesn't keep the link down. Nothing is acted on twice or out of the order
-of its cycles. But a message doesn't say which start sealed it, so **a restart can still make one
-look younger than it is:**
-- A sender restarts with a count that's ahead of the receiver's link count. Its messages look
-  younger by the difference, until the receiver accepts a reply from it or the step runs out. The
-  same goes for a count that jumps ahead.
-- The receiver restarts with a lower link count, and a request from before that is held up. It can
-  put the sender ahead, with the same effect until the next exchange.
-- A sender restarts with a lower count, and the receiver doesn't know the old one, because it has
-  restarted too or never had a reply. A message of the old sender's that's held up is then delivered
-  if it arrives as the link count passes its cycle, however old it is. No exchange prevents that. To
-  rule it out, start the new sender's count above the old one's link count.
+accepts, and no others. The sender jumps to the box's saved cycle and past its own, so saving ahead
+uses up cycles but doesn't keep the link down. Commands are acted on in the order of their sealing.
+But a message doesn't say which start sealed it, so **a restart can still make one look younger than
+it is,** by putting the sender's link count ahead of the receiver's:
+- A sender restarts with a count that's ahead, or its count jumps ahead.
+- A restarted sender jumps past its saved cycle, and that reply is lost or late.
+- The receiver restarts with a lower link count, and a request from before that is held up.
 
-A restarted sender's first messages can also get lower cycles than its last ones before, and one of
-those could then be delivered after them. Short of the cases above, you can prevent that by sealing
-nothing for `max_age` cycles after a restart, taking the greatest that the receiver may be given.
-Replying needn't wait.
+The sender's messages then look younger by the difference, until the receiver accepts a reply from
+it or the step runs out. So one that's held up can be delivered about a step life after it was
+sealed. If the sender restarts again before the receiver has caught up, its last messages can be
+delivered just after the next exchange, however old they are. None follows a newer command.
+
+A cabinet that doesn't save loses the order too. Its new messages can get lower cycles than its old
+ones, and an old one that's held up can then be delivered after them, however old it is.
 
 ## Changing the timing
 Either kind of receiver can take any new timing while it runs, any number of times. Here the
@@ -367,9 +383,10 @@ These rules hold through any changes of timing, and a limit means the one in use
 otherwise. They share three gaps:
 - **Damage.** It's proved that a sealed frame passes its checks. That a damaged one fails them is
   only tested, since a CRC can only make that likely.
-- **Order and age go by cycle numbers,** and not by when a message was really sealed. If a sender
-  restarts, or its link count is ahead of the receiver's, an old message can pass for a new one.
-  See Getting into step. Only the exchange's first rule, below, is about real age.
+- **Order and age go by cycle numbers,** and not by when a message was really sealed. The two orders
+  are only the same if the cabinet saves. After a restart, or if the sender's link count is ahead of
+  the receiver's, an old message can look young. See Getting into step. Only the exchange's first
+  rule, below, is about real age.
 - **One receiver for a route at a time.** Nothing stops you from making two.
 
 Of plans, senders and ordinary receivers:
@@ -378,6 +395,8 @@ Of plans, senders and ordinary receivers:
 - If each start's saved cycle is at or above all that the station has acted on, it never acts on a
   message twice or out of order, through any number of restarts, with any count, timing or plan.
   Storing that cycle is the caller's job.
+- If each sender's saved cycle is at or above all that the cabinet has sent, a message that's sealed
+  later has a later cycle, through any number of restarts, with any counts, requests or plans.
 - With nothing saved, deliveries stay in order through any number of restarts, as long as each
   start's `now + max_lead` is at or above every cycle that was delivered before it.
 - A new receiver bars exactly the cycles up to the greater of the saved one and its first
@@ -404,7 +423,7 @@ Of plans, senders and ordinary receivers:
 - However `now` jumps about, a command ends once `now` has changed more than `max_silence` times
   since it arrived. If `now` stops changing, the receiver can't tell that time is passing.
 - A sender refuses to seal exactly the cycles that aren't later than its last, and those whose link
-  count is past 2^32 - 1. It seals the others in its link count.
+  count isn't past the saved cycle, or is past 2^32 - 1. It seals the others in its link count.
 - `receive` and `state` never panic, and they and `trailer` never allocate.
 
 Of the exchange:
@@ -424,7 +443,8 @@ Of the exchange:
 - No mix of requests, replies and rejections makes the link live, or keeps it so past its deadline.
   A count that goes back ends the step and the requests, and makes the link restrictive.
 - An end asks or replies exactly when no refusal in the table applies. A sender's link count moves
-  up to the request's and no further, and a refusal changes nothing in the sender.
+  up to the request's or just past its saved cycle, and no further, and a refusal changes nothing in
+  the sender.
 - `reply` and a stepped receiver's `receive` and `state` never panic, and they and `ask` never
   allocate.
 
@@ -452,6 +472,8 @@ Of a change of timing, for both kinds of receiver:
 - The bytes of a request and a reply.
 - That the two loops bring the link up after reboots, that nothing is lost under a drift of 100 ppm,
   and what Getting into step says of round trips and of looking younger.
+- That the stations above save as they should, so that either kind of box acts on commands in the
+  order of their sealing, through restarts of either end.
 - That either kind of box falls back when a save fails, until it acts on a later delivery.
 - That the switch to a standby line and back keeps the link live.
 - That saving ahead, as under Restarts, keeps deliveries in order, and what it costs in writes and

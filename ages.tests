@@ -1,12 +1,12 @@
 // What README.md says can make a message look younger than it is.
-import ./unsent { Plan, Route, Saved, Sender, SteppedReceiver, Timing }
+import ./unsent { Plan, Receiver, Route, Saved, Sender, SteppedReceiver, Timing }
 
 const west = Route { sender: 11, receiver: 1 }
+const timing = Timing { max_age: 4, max_lead: 1, max_silence: 3 }
 
-fn new_sender() -> Sender { Sender.new(Plan.new([west]), west) }
+fn new_sender(saved: Saved = :nothing) -> Sender { Sender.new(Plan.new([west]), west, saved) }
 
 fn new_receiver(now: u32, saved: Saved, start_number: u64) -> SteppedReceiver {
-  timing = Timing { max_age: 4, max_lead: 1, max_silence: 3 }
   SteppedReceiver.new(Plan.new([west]), west, timing, now, saved, 100, start_number)
 }
 
@@ -23,7 +23,31 @@ test "a sender that restarts ahead looks young, until one of its replies is acce
   }
 }
 
-test "so does one that hears a request from before the receiver's restart" {
+test "so does one that jumps past its saved cycle, in a reply that's lost" {
+  var sender = new_sender(), receiver = new_receiver(0, :nothing, 7)
+  expect receiver.receive(sender.reply(receiver.ask(10), 10), 10) is none
+  sender = new_sender(:cycle(89))
+  expect sender.reply(receiver.ask(20), 0) succeeds
+  held = sender.seal("go", 0)
+  if each(true, false) {
+    expect receiver.receive(held, 90)?.cycle == 90
+  } else {
+    expect receiver.receive(sender.reply(receiver.ask(25), 5), 25) is none
+    expect receiver.receive(held, 90) fails :stale(90)
+  }
+}
+
+test "if it restarts again before that, its last message can be of any age" {
+  var sender = new_sender(), receiver = new_receiver(0, :nothing, 7)
+  expect receiver.receive(sender.reply(receiver.ask(10), 10), 10) is none
+  sender = new_sender(:cycle(10))
+  held = sender.seal("go", 5000)  // The receiver's count is 20.
+  sender = new_sender(:cycle(5000))
+  expect receiver.receive(sender.reply(receiver.ask(3000), 0), 3000) is none
+  expect receiver.receive(held, 3000)?.cycle == 5000
+}
+
+test "a sender also looks young if it hears a request from before the receiver's restart" {
   var sender = new_sender(), receiver = new_receiver(50, :nothing, 7)
   old_request = receiver.ask(50)
   receiver = new_receiver(0, :nothing, 8)
@@ -38,7 +62,7 @@ test "so does one that hears a request from before the receiver's restart" {
   }
 }
 
-test "an old sender's message that's ahead of both new counts is delivered when they get there" {
+test "with nothing saved, an old sender's message is delivered when both new counts get there" {
   var sender = new_sender()
   held = sender.seal("go", 90)
   sender = new_sender()
@@ -47,7 +71,7 @@ test "an old sender's message that's ahead of both new counts is delivered when 
   expect receiver.receive(held, 50)?.cycle == 90
 }
 
-test "an old sender's message can follow a new one's, unless that waits for max_age cycles" {
+test "with nothing saved, it can follow a new one's, unless that waits for max_age cycles" {
   var sender = new_sender(), receiver = new_receiver(0, :nothing, 7)
   expect receiver.receive(sender.reply(receiver.ask(10), 10), 10) is none
   slow_request = receiver.ask(17)
@@ -63,4 +87,11 @@ test "an old sender's message can follow a new one's, unless that waits for max_
     expect receiver.receive(sender.seal("stop", 5), 25)?.cycle == 22
     expect receiver.receive(held, 25) fails :stale(20)
   }
+}
+
+test "an ordinary receiver whose count is set back delivers a held message when it gets there" {
+  var sender = new_sender()
+  held = sender.seal("go", 90)
+  var receiver = Receiver.new(Plan.new([west]), west, timing, 0, :cycle(40))
+  expect receiver.receive(held, 90).cycle == 90
 }

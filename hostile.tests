@@ -15,7 +15,7 @@ type Truth = message(Message) | request(Request) | reply(Request, Int)
 data Message { cycle: u32, sealed_at: Int }
 data Sent { truth: Truth, frame: List<u8> }
 
-type SenderModel { shift: Int = 0, sealed: Int = -1, used: Int = -1 }
+type SenderModel { saved: Int = -1, shift: Int = 0, sealed: Int = -1, used: Int = -1 }
 
 type ReceiverModel {
   timing: Timing,
@@ -83,6 +83,7 @@ type World {
   sender_model: SenderModel = SenderModel {},
   receiver_model: ReceiverModel,
   wire: List<Sent> = [],
+  last_sealed: u32? = none,
   // Every delivery of every start, and how many cycles after its sealing it came.
   acted_on: List<u32> = [],
   ages: List<Int> = [],
@@ -109,13 +110,14 @@ fn World.note(edit self, outcome: Str) {
 fn World.seal(edit self) {
   now = @sender_now
   cycle = now + @sender_model.shift
-  if now <= @sender_model.sealed {
+  if now <= @sender_model.sealed or cycle <= @sender_model.saved {
     expect @sender.seal("go", now) fails CycleUsed { .. }
   } else if cycle > last_cycle {
     expect @sender.seal("go", now) fails Refusal.out_of_cycles
   } else {
     message = Message { cycle: u32(cycle), sealed_at: @time }
     @wire.push(Sent { truth: :message(message), frame: @sender.seal("go", now) })
+    @last_sealed = message.cycle
     @sender_model.sealed = now
     @sender_model.used = max(@sender_model.used, Int(now))
   }
@@ -141,8 +143,10 @@ fn World.hand_to_sender(edit self, sent: Sent) {
     :reply(_, _) => :stray_reply(west)
     :request(_) if now < @sender_model.used => :clock_went_back
     :request(_) if now + @sender_model.shift > last_cycle => :out_of_cycles
+    :request(_) if @sender_model.saved == last_cycle => :out_of_cycles
     :request(request) => {
       @sender_model.shift = max(@sender_model.shift, request.count - now)
+      @sender_model.shift = max(@sender_model.shift, @sender_model.saved + 1 - now)
       @sender_model.used = now
       frame = copy @sender.reply(sent.frame, now)[..]
       @wire.push(Sent { truth: :reply(request, now + @sender_model.shift), frame })
@@ -198,8 +202,14 @@ fn World.upset(edit self, edit rng: random.Rng) {
     3 => @receiver_now = @receiver_now.saturating_add(u32(rng.below(5)))
     4 | 5 => {
       if rng.chance(0.5) { @sender_now = 0 }
-      @sender = Sender.new(plan, west)
-      @sender_model = SenderModel {}
+      cycle = @last_sealed.map(last => last.saturating_add(u32(rng.below(3))))
+      if cycle is some(saved) and rng.chance(0.5) {
+        @sender = Sender.new(plan, west, :cycle(saved))
+        @sender_model = SenderModel { saved }
+      } else {
+        @sender = Sender.new(plan, west)
+        @sender_model = SenderModel {}
+      }
     }
     6 | 7 => {
       if rng.chance(0.5) { @receiver_now = 0 }

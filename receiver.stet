@@ -1,5 +1,5 @@
 // The receiving end of a route.
-part laws, reasons, sender_laws, step_laws, stepped, timing_laws
+part laws, reasons, step_laws, stepped, timing_laws
 
 import ./checks { Residue, checks_size, cycle_of, senders_differ }
 import ./exchange {
@@ -19,8 +19,9 @@ pub data Timing {
   max_silence: u32,
 }
 
-// What a station has stored for a route. The cycle is any that's at or above every delivery that it
-// has acted on. This isn't an optional, so that a read that failed can't pass for `:nothing`.
+// What a station has stored for its end of a route. The cycle is any that's at or above every
+// delivery that it has acted on, or every message that it has sent. This isn't an optional, so that
+// a read that failed can't pass for `:nothing`.
 pub type Saved = nothing | cycle(u32)
 
 // The number in a case is the cycle in which the message was sealed.

@@ -1,7 +1,10 @@
 // The sending end of a route.
+part sender_laws
+
 import ./checks { Residue, checks_for, checks_size, cycle_of }
 import ./exchange { Contents, Refusal, exchange_size, identify, is_foreign_to, is_frame_of }
 import ./plan { NotInPlan, Plan, Route, residue_of }
+import ./receiver { Saved }
 
 // It's unique because a copy could seal a second message in the same cycle.
 pub unique type Sender {
@@ -10,13 +13,16 @@ pub unique type Sender {
   residue: Residue,
   // How far the link count is ahead of the caller's own.
   shift: u32,
+  // An earlier sender for the route may have sealed any cycle of the link count below this one.
+  first_cycle: Int where 0 <= it <= 1 << 32,
   // The caller's own count at the last seal, and at the last reply, or 0 if there was none.
   last_cycle: u32?,
   replied_at: u32,
 }
   claim @residue == residue_of(@route) and @plan.has(@route)
 
-// A receiver takes one message for each cycle, in order, so it would have dropped this one.
+// A receiver takes one message for each cycle, in order, so it would have dropped this one. The
+// saved cycle counts as sealed. Both numbers are in the caller's own count.
 pub data CycleUsed { cycle: u32, last_cycle: u32 }
 
 CycleUsed is Shown {
@@ -25,26 +31,38 @@ CycleUsed is Shown {
   }
 }
 
-pub fn Sender.new(plan: Plan, route: Route) -> Sender fails NotInPlan {
+// Makes a sender that only seals cycles after the saved one, so that no message from before a
+// restart can pass for a later one. Its first reply takes the link count past that cycle. If nobody
+// asks, as an ordinary receiver doesn't, it waits for the caller's count to get there.
+pub fn Sender.new(plan: Plan, route: Route, saved: Saved = :nothing) -> Sender fails NotInPlan {
   claim succeeds == plan.has(route)
   claim if succeeds {
     identical(result.plan, plan) and result.route == route and result.shift == 0
   }
 
   claim if succeeds { result.last_cycle is none and result.replied_at == 0 }
+  claim if succeeds {
+    result.first_cycle == if saved is :cycle(cycle) { cycle + 1 } else { 0 }
+  }
 
   if not plan.has(route) { fail NotInPlan { route } }
-  Sender { plan, route, residue: residue_of(route), shift: 0, last_cycle: none, replied_at: 0 }
+  first_cycle = match saved {
+    :nothing => 0
+    :cycle(cycle) => Int(cycle) + 1
+  }
+
+  residue = residue_of(route)
+  Sender { plan, route, residue, shift: 0, first_cycle, last_cycle: none, replied_at: 0 }
 }
 
 // Returns the link count when the caller's own is `now`. It may be past the last cycle.
 pub fn Sender.link_count(self, now: u32) -> Int { Int(now) + @shift }
 
 // Returns the frame to send, which is the payload and eight more bytes. Cycles may be skipped, but
-// each has to be later than the last. `cycle` is the caller's own count, and the message is sealed
-// in the link count.
+// each has to be later than the last, and than the saved one. `cycle` is the caller's own count,
+// and the message is sealed in the link count.
 pub fn Sender.seal(edit self, payload: [u8], cycle: u32) -> List<u8> fails CycleUsed | Refusal {
-  claim fails == ((old @last_cycle is some(last) and cycle <= last) or cycle + @shift > 0xffff_ffff)
+  claim succeeds == (old self).may_seal(cycle)
   claim @last_cycle == if succeeds { some(cycle) } else { old @last_cycle }
   claim identical(self, Sender { ..old self, last_cycle: @last_cycle })
   claim if succeeds {
@@ -67,7 +85,7 @@ pub fn Sender.seal(edit self, payload: [u8], cycle: u32) -> List<u8> fails Cycle
 // buffer.
 pub fn Sender.trailer(edit self, payload: [u8], cycle: u32) -> [u8; checks_size]
     fails CycleUsed | Refusal {
-  claim fails == ((old @last_cycle is some(last) and cycle <= last) or cycle + @shift > 0xffff_ffff)
+  claim succeeds == (old self).may_seal(cycle)
   claim @last_cycle == if succeeds { some(cycle) } else { old @last_cycle }
   claim if succeeds {
     Residue.of_frame(payload, result.load_le64(0)).cycle_on(@residue) is some(sealed_in)
@@ -82,21 +100,26 @@ pub fn Sender.trailer(edit self, payload: [u8], cycle: u32) -> [u8; checks_size]
   }
 
   link_count = u32.of(@link_count(cycle)) else fail Refusal.out_of_cycles
+  if link_count < @first_cycle {
+    fail CycleUsed { cycle, last_cycle: u32(@first_cycle - 1 - @shift) }
+  }
+
   @last_cycle = cycle
   checks_for(payload, @residue, link_count).le_bytes()
 }
 
 // Takes any frame that arrived in cycle `now`. If it's a request on this route, this moves the link
-// count up to the request's, and returns the reply to send.
+// count up to the request's and past the saved cycle, and returns the reply to send.
 pub fn Sender.reply(edit self, frame: [u8], now: u32) -> [u8; exchange_size] fails Refusal {
   spec went_back = now < old @replied_at or (old @last_cycle is some(last) and now < last)
   claim succeeds
     == (is_frame_of(frame, @plan, :request, @route)
       and not went_back
-      and now + old @shift <= 0xffff_ffff)
+      and max(now + old @shift, @first_cycle) <= 0xffff_ffff)
 
   claim if succeeds {
-    now + @shift == max(now + old @shift, Contents.of(frame).link_count) and @replied_at == now
+    now + @shift == max(max(now + old @shift, @first_cycle), Contents.of(frame).link_count)
+      and @replied_at == now
   }
 
   claim if succeeds {
@@ -111,7 +134,7 @@ pub fn Sender.reply(edit self, frame: [u8], now: u32) -> [u8; exchange_size] fai
   claim if fails refusal {
     match refusal {
       :clock_went_back => went_back
-      :out_of_cycles => now + @shift > 0xffff_ffff
+      :out_of_cycles => max(now + @shift, @first_cycle) > 0xffff_ffff
       :too_short => frame.size < 8
       :damaged => frame.size >= 8 and is_foreign_to(frame, @plan)
       :stray_message(route) => is_frame_of(frame, @plan, :message, route)
@@ -132,7 +155,8 @@ pub fn Sender.reply(edit self, frame: [u8], now: u32) -> [u8; exchange_size] fai
     fail :clock_went_back
   }
 
-  link_count = u32.of(max(@link_count(now), Int(request.link_count))) else fail :out_of_cycles
+  lowest = max(@first_cycle, Int(request.link_count))
+  link_count = u32.of(max(@link_count(now), lowest)) else fail :out_of_cycles
   @shift = link_count - now
   @replied_at = now
   Contents { ..request, link_count }.as_reply(@route)
@@ -150,3 +174,11 @@ fn Sender.read_request(self, frame: [u8]) -> Contents fails Refusal {
     :message => fail :stray_message(route)
   }
 }
+
+spec fn Sender.may_seal(self, cycle: u32) -> Bool {
+  not (@last_cycle is some(last) and cycle <= last)
+    and @first_cycle <= cycle + @shift <= 0xffff_ffff
+}
+
+// Whether the link count has yet to pass the saved cycle.
+pub spec fn Sender.is_waiting(self, now: u32) -> Bool { now + @shift < @first_cycle }

@@ -114,3 +114,27 @@ test "a sender doesn't reply on a route whose requests could be another's messag
   expect sender.reply(request(5000), 20) fails refusal and refusal == :stray_message(rival)
   expect sender.seal("go", 20) == plain_frame("go", 20, 11, 1)
 }
+
+fn restarted(saved: u32) -> Sender { Sender.new(Plan.new([west]), west, :cycle(saved)) }
+
+test "a sender seals nothing up to the saved cycle, and keeps its caller's count" {
+  var sender = restarted(saved: 90)
+  expect sender.seal("stop", 0) fails CycleUsed { cycle: 0, last_cycle: 90 }
+  expect sender.trailer("stop", 90) fails CycleUsed { cycle: 90, last_cycle: 90 }
+  expect sender.seal("stop", 91) == plain_frame("stop", 91, 11, 1)
+}
+
+test "its first reply takes it past the saved cycle, even if the request is below that" {
+  var sender = restarted(saved: 90)
+  expect sender.seal("stop", 5) fails CycleUsed { .. }
+  expect sender.reply(request(40), 5)[..] == reply(91)
+  expect sender.seal("stop", 4) fails CycleUsed { cycle: 4, last_cycle: 4 }
+  expect sender.seal("stop", 5) == plain_frame("stop", 91, 11, 1)
+  expect sender.reply(request(200), 6)[..] == reply(200)
+}
+
+test "with the last cycle saved, a sender neither seals nor replies" {
+  var sender = restarted(saved: last_cycle)
+  expect sender.seal("stop", each(0, last_cycle)) fails CycleUsed { .. }
+  expect sender.reply(request(0), 0) fails :out_of_cycles
+}

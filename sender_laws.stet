@@ -1,5 +1,5 @@
 // A rule about whole histories of a route's senders. This function is only here to be proved.
-part of receiver
+part of sender
 
 // A message that's withheld is sealed but never sent, as when the cabinet couldn't save its cycle.
 pub type SenderCall = send(List<u8>, u32) | withhold(List<u8>, u32) | reply(List<u8>, u32)
@@ -21,8 +21,10 @@ pub fn cycles_follow_the_sealing(route: Route, runs: [SenderRun]) -> List<Sealed
   var sent = List<Sealed>()
   for run in runs {
     if not sent.all(sealed => run.saved is :cycle(saved) and sealed.cycle <= saved) { break }
-    var sender = Sender.new(run.plan, route) catch _ { continue }
+    var sender = Sender.new(run.plan, route, run.saved) catch _ { continue }
     for call in run.calls {
+      invariant every sealed in sent { sealed.cycle < sender.lowest_unused() }
+
       match call {
         :send(payload, now) => {
           frame = sender.seal(payload, now) catch _ { continue }
@@ -39,4 +41,8 @@ pub fn cycles_follow_the_sealing(route: Route, runs: [SenderRun]) -> List<Sealed
 
 spec fn Sealed.is_true_on(self, route: Route) -> Bool {
   cycle_of(@frame, residue_of(route)) is some(cycle) and cycle == @cycle
+}
+
+spec fn Sender.lowest_unused(self) -> Int {
+  max(@first_cycle, if @last_cycle is some(last) { last + @shift + 1 } else { 0 })
 }

@@ -25,6 +25,7 @@ pub fn no_delivery_is_older_than_max_age(
   timing: Timing,
   saved: Saved,
   stepping: Stepping,
+  sender_saved: Saved,
   sender_started: u32,
   started: u32,
   happenings: [Happening],
@@ -36,12 +37,17 @@ pub fn no_delivery_is_older_than_max_age(
 
   claim succeeds and result
 
-  var sender = Sender.new(plan, route), wire = List<Sent>()
+  var sender = Sender.new(plan, route, sender_saved), wire = List<Sent>()
   var receiver =
     SteppedReceiver.new(plan, route, timing, started, saved, stepping.life, stepping.start_number)
   var now = started, sender_now = sender_started, in_use = timing
   for happening in happenings {
-    invariant receiver.timing() == in_use
+    invariant receiver.timing() == in_use and receiver.receiver.clock <= now
+
+    // Only its first reply takes the sender past the saved cycle, so it can't jump ahead later.
+    invariant not (sender.is_waiting(sender_now) and receiver.has_had_reply)
+    invariant not sender.is_waiting(sender_now)
+      or every sent in wire { not is_sealed_as(sent.frame, :reply, route) }
 
     // Once a reply has been accepted, the sender's link count is never ahead of the receiver's.
     invariant not receiver.has_had_reply

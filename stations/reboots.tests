@@ -100,3 +100,25 @@ test "the box acts on commands in the order of their sealing, through any restar
   acted_on = rig.world.box_site.acted_on
   for i in 1..acted_on.size { expect acted_on[i - 1] < acted_on[i] }
 }
+
+test "a cabinet that saves 1,000 ahead writes as seldom as the box does" {
+  var rig = Rig.new()
+  _ = rig.run(3000)
+  expect rig.world.cabinet_site.writes == 3 and rig.world.box_site.writes == 3
+}
+
+test "a cabinet that can't save sends nothing, so the box falls back until it can" {
+  var rig = Rig.new(Setup { cabinet_site: FakeSite { now: 5000, ahead: 0 } })
+  _ = rig.run_to(39)
+  rig.world.cabinet_site.is_store_broken = true
+  expect rig.run_to(99) == List.filled_by(56, n => 44 + n)
+  rig.world.cabinet_site.is_store_broken = false
+  expect rig.run_to(200) == [100]
+}
+
+test "with an ordinary box, a restarted cabinet is silent up to its saved cycle, and no longer" {
+  var rig = Rig.new(Setup { kind: :ordinary, cabinet_site: FakeSite { now: 0, ahead: 100 } })
+  _ = rig.run_to(49)
+  rig.restart_cabinet(now: 50)
+  expect rig.run_to(300) == List.filled_by(48, n => 54 + n)
+}

@@ -14,6 +14,7 @@ pub data FakeSite {
   inbox: List<List<u8>> = [],
   outbox: List<List<u8>> = [],
   stored: Saved = :nothing,
+  writes: Int = 0,
   is_store_broken: Bool = false,
   // Whether a store has failed since the last command was acted on.
   has_missed_a_save: Bool = false,
@@ -36,6 +37,7 @@ pub FakeSite is Site {
     }
 
     @stored = saved
+    @writes += 1
   }
 
   fn next_start(edit self) -> u64 {
@@ -108,7 +110,10 @@ fn Setup.start_box(edit self) -> AnyBox {
   }
 }
 
-fn Setup.start_cabinet(edit self) -> Cabinet { Cabinet.new(Plan.new([west]), west) }
+fn Setup.start_cabinet(edit self) -> Cabinet {
+  ahead = copy @cabinet_site.ahead
+  with Site = edit @cabinet_site { Cabinet.new(Plan.new([west]), west, ahead) }
+}
 
 pub fn Rig.restart_box(edit self, now: u32) {
   @world.box_site.now = now

@@ -41,10 +41,11 @@ pub fn SignalBox.run_cycle(edit self, now: u32) {
   if @receiver.state(now) is :restrictive { fall_back() }
 }
 
-pub data Cabinet { sender: Sender }
+pub data Cabinet { sender: Sender, saved: Saved, ahead: u32 }
 
-pub fn Cabinet.new(plan: Plan, route: Route) -> Cabinet {
-  Cabinet { sender: Sender.new(plan, route) }
+pub fn Cabinet.new(plan: Plan, route: Route, ahead: u32) -> Cabinet {
+  saved = load()
+  Cabinet { sender: Sender.new(plan, route, saved), saved, ahead }
 }
 
 pub fn Cabinet.run_cycle(edit self, now: u32) {
@@ -53,7 +54,13 @@ pub fn Cabinet.run_cycle(edit self, now: u32) {
     send(reply)
   }
 
-  send(@sender.seal(command(), now))
+  {
+    message = @sender.seal(command(), now)
+    save(edit @saved, u32(@sender.link_count(now)), @ahead)  // If this fails, nothing is sent.
+    send(message)
+  } catch problem {
+    report("{problem}")
+  }
 }
 
 const step_life = 100
