@@ -57,17 +57,40 @@ pub FakeSite is Site {
   fn report(self, _problem: Str) {}
 }
 
-// One direction of the line. Frames are listed with the time at which they arrive.
-pub data Wire { trip: Int = 1, frames: List<(Int, List<u8>)> = [] }
+// One direction of the line. Frames go in order, from a buffer that drops any that doesn't fit.
+pub data Wire {
+  // In bytes a cycle, and in bytes.
+  speed: Int = 1_000_000,
+  buffer_size: Int = 1_000_000,
+  // How many cycles after its last byte has gone a frame arrives.
+  trip: Int = 1,
+  // While it's down, what would arrive is lost.
+  is_down: Bool = false,
+  buffer: List<List<u8>> = [],
+  // How much of the buffer's first frame has gone.
+  bytes_gone: Int = 0,
+  // These are on their way, and are listed with the time at which they arrive.
+  frames: List<(Int, List<u8>)> = [],
+}
 
 fn Wire.carry(edit self, take sent: List<List<u8>>, time: Int) {
-  for frame in take sent { @frames.push((time + @trip, frame)) }
+  for frame in take sent {
+    if @buffer.sum(waiting => waiting.size) + frame.size <= @buffer_size { @buffer.push(frame) }
+  }
+
+  @bytes_gone += @speed
+  while not @buffer.is_empty() and @buffer[0].size <= @bytes_gone {
+    @bytes_gone -= @buffer[0].size
+    @frames.push((time + @trip, @buffer.remove(0)))
+  }
+
+  if @buffer.is_empty() { @bytes_gone = 0 }
 }
 
 fn Wire.arrivals(edit self, time: Int) -> List<List<u8>> {
   arrived = @frames.filter(((at, _)) => at == time).map(((_, frame)) => frame)
   @frames.retain(((at, _)) => at > time)
-  arrived
+  if @is_down { [] } else { arrived }
 }
 
 // Takes off the line the frame that was sent last.
