@@ -32,3 +32,67 @@ test "case 5: one of 96 bytes a cycle comes back, with commands of 64 bytes" {
   var rig = on_line(speed: 96, buffer_size: 1024, command_size: 64)
   expect_to_come_back(edit rig, last_lost: 1049)
 }
+
+// What README.md asks of a line.
+fn least_speed(command_size: Size) -> Int { command_size + 20 }
+
+fn least_buffer(command_size: Size) -> Int { 2 * command_size + 48 }
+
+type Direction = to_box | to_cabinet | both
+type Few = Int where 0 <= it <= 30
+data Outage { after: Few, length: u8, direction: Direction }
+
+fn expect_live_after_20_cycles(edit rig: Rig) {
+  _ = rig.run(20)
+  expect rig.run(130) == []
+}
+
+fn suffer(edit rig: Rig, outage: Outage) {
+  _ = rig.run(outage.after)
+  rig.world.to_box.is_down = outage.direction is not :to_cabinet
+  rig.world.to_cabinet.is_down = outage.direction is not :to_box
+  _ = rig.run(outage.length)
+  rig.world.to_box.is_down = false
+  rig.world.to_cabinet.is_down = false
+}
+
+test "a line that's fast enough is live within 20 cycles of the start, and of any outage" (
+  command_size: u8,
+  spare_speed: Few,
+  spare_buffer: u8,
+  outages: [Outage; 3],
+) {
+  speed = least_speed(command_size) + each(0, spare_speed)
+  var rig = on_line(speed, least_buffer(command_size) + spare_buffer, command_size)
+  expect_live_after_20_cycles(edit rig)
+  for outage in outages {
+    suffer(edit rig, outage)
+    expect_live_after_20_cycles(edit rig)
+  }
+}
+
+test "so is the slowest, whenever the outage ends" {
+  command_size = each(0, 2, 64)
+  var rig = on_line(least_speed(command_size), least_buffer(command_size), command_size)
+  suffer(edit rig, Outage { after: 30, length: u8(each(1..130)), direction: each(Direction.all) })
+  expect_live_after_20_cycles(edit rig)
+}
+
+test "a line that stalls, and keeps its frames, comes back once its buffers have emptied" (
+  command_size: u8,
+  length: u8,
+  direction: Direction,
+) {
+  speed = least_speed(command_size)
+  var rig = on_line(speed, 1024, command_size)
+  _ = rig.run(30)
+  if direction is not :to_cabinet { rig.world.to_box.speed = 0 }
+  if direction is not :to_box { rig.world.to_cabinet.speed = 0 }
+  _ = rig.run(length)
+  rig.world.to_box.speed = speed
+  rig.world.to_cabinet.speed = speed
+
+  // Each buffer takes its turn on the way to the box, which has over 5 bytes a cycle to spare.
+  _ = rig.run(2 * 1024 / 5)
+  expect rig.run(130) == []
+}
