@@ -40,6 +40,7 @@ For stations that follow README.md:
     that cycle, and stays so until it acts on a later one.
 13. The box never acts on a command that was sealed before one that it has already acted on, through
     any restarts of either end. For that, a sender never seals a cycle up to its saved one.
+14. On a line as fast as README.md asks, the link comes back by itself after any outage.
 
 ## Other rules
 - `max_age` and `max_lead` may each be up to 65,535, though a wide window lets more damage pass.

@@ -227,7 +227,7 @@ the box. On a line of one cycle each way, give it `Timing { max_age: 4, max_lead
 ```stet
 const step_life = 100
 
-pub data SteppedBox { receiver: SteppedReceiver, saved: Saved, ahead: u32 }
+pub data SteppedBox { receiver: SteppedReceiver, saved: Saved, ahead: u32, next_ask: Int = 0 }
 
 pub fn SteppedBox.new(
   plan: Plan,
@@ -257,15 +257,36 @@ pub fn SteppedBox.run_cycle(edit self, now: u32) {
 
   is_restrictive = @receiver.state(now) is :restrictive
   if is_restrictive { fall_back() }
-  if is_restrictive or now % 25 == 0 {
+
+  needs_reply = is_restrictive or not @has_answer_after(Int(now) - 25)
+  if needs_reply and now >= @next_ask {
+    // Asking more often can fill a narrow line, and make every reply late.
+    @next_ask = Int(now) + 5
     { send(@receiver.ask(now)) } catch refusal { report("{refusal}") }
   }
 }
+
+// Whether a request that was made after this cycle has been answered.
+fn SteppedBox.has_answer_after(self, cycle: Int) -> Bool {
+  @receiver.last_in_step is some(last) and last - step_life > cycle
+}
 ```
 
-**When to ask.** Ask several times in each step life, so that a lost frame doesn't end the step. Ask
-in every cycle while the link is restrictive too, since that's what brings up a new receiver or a
-rebooted sender. Keep the step life short enough that the counts drift by less than a cycle in it.
+**When to ask.** Ask several times in each step life, and again if no reply comes, so that lost
+frames don't end the step. Ask while the link is restrictive too, since that's what brings up a new
+receiver or a rebooted sender. But **ask at most every fifth cycle.** Keep the step life short
+enough that the counts drift by less than a cycle in it.
+
+**How fast a line has to be.** For commands of up to `n` bytes, these loops need **`n + 20` bytes a
+cycle** in each direction, and a send buffer of `2n + 48` bytes. So two bytes need 22 a cycle, and
+64 need 84. Eight of the 20 are the checks, and the rest make room for requests and replies of 32.
+That's for one route with the timing above, where a frame arrives in the cycle after its last byte
+goes, so add what the link needs to mark frames. Below 32 bytes a cycle, a round trip takes all four
+cycles of that `max_age`, and any drift or further delay calls for a higher one.
+
+On such a line, the link is live within 20 cycles of the start, or of the end of an outage of any
+length. If the line keeps its frames through the outage, its buffers have to empty first. Where
+every frame takes one cycle, the link is up within ten cycles of any reboot.
 
 **How much of `max_age` the round trip uses.** The receiver can't tell when a reply was made, so it
 supposes the earliest. That puts its link count ahead of the sender's by the request's trip, up to
@@ -470,8 +491,10 @@ Of a change of timing, for both kinds of receiver:
 - That routes never clash if all their stations are numbered below 65,536, and that no exchange is
   refused if they're below 32,768.
 - The bytes of a request and a reply.
-- That the two loops bring the link up after reboots, that nothing is lost under a drift of 100 ppm,
-  and what Getting into step says of round trips and of looking younger.
+- That the stations bring the link up after reboots, and after outages on a line that's as fast as
+  this page asks.
+- That nothing is lost under a drift of 100 ppm, and what Getting into step says of round trips and
+  of looking younger.
 - That the stations above save as they should, so that either kind of box acts on commands in the
   order of their sealing, through restarts of either end.
 - That either kind of box falls back when a save fails, until it acts on a later delivery.

@@ -12,6 +12,17 @@ test "the loops bring the link up within ten cycles of any reboot, and keep it u
   }
 }
 
+test "so they do whenever each end reboots, even if the other has only just done so" {
+  var rig = Rig.new()
+  _ = rig.run(each(100..125))
+  is_box_first = each(true, false)
+  if is_box_first { rig.restart_box(now: 0) } else { rig.restart_cabinet(now: 0) }
+  _ = rig.run(each(0..12))
+  if is_box_first { rig.restart_cabinet(now: 0) } else { rig.restart_box(now: 0) }
+  _ = rig.run(10)
+  expect rig.run(30) == []
+}
+
 // The cabinet has just restarted. The held frame arrives `wait` cycles from now, ahead of any
 // other.
 fn expect_stop_to_stay(edit rig: Rig, held: [u8], wait: Int) {

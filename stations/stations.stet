@@ -65,7 +65,7 @@ pub fn Cabinet.run_cycle(edit self, now: u32) {
 
 const step_life = 100
 
-pub data SteppedBox { receiver: SteppedReceiver, saved: Saved, ahead: u32 }
+pub data SteppedBox { receiver: SteppedReceiver, saved: Saved, ahead: u32, next_ask: Int = 0 }
 
 pub fn SteppedBox.new(
   plan: Plan,
@@ -95,9 +95,18 @@ pub fn SteppedBox.run_cycle(edit self, now: u32) {
 
   is_restrictive = @receiver.state(now) is :restrictive
   if is_restrictive { fall_back() }
-  if is_restrictive or now % 25 == 0 {
+
+  needs_reply = is_restrictive or not @has_answer_after(Int(now) - 25)
+  if needs_reply and now >= @next_ask {
+    // Asking more often can fill a narrow line, and make every reply late.
+    @next_ask = Int(now) + 5
     { send(@receiver.ask(now)) } catch refusal { report("{refusal}") }
   }
+}
+
+// Whether a request that was made after this cycle has been answered.
+fn SteppedBox.has_answer_after(self, cycle: Int) -> Bool {
+  @receiver.last_in_step is some(last) and last - step_life > cycle
 }
 
 pub data Switch { main_line: Timing, standby: Timing, back_at: u32? = none }
