@@ -95,3 +95,24 @@ test "an ordinary receiver whose count is set back delivers a held message when 
   var receiver = Receiver.new(Plan.new([west]), west, timing, 0, :cycle(40))
   expect receiver.receive(held, 90).cycle == 90
 }
+
+// The most cycles after its sealing that NOTES.md says a message can be delivered.
+fn promised_age(max_age: u16) -> u32 { max_age }
+
+test "case 6: with cycles that don't begin together, the promised age is the true limit" {
+  max_age = u16(each(4, 3))
+  var sender = new_sender(), receiver = new_receiver(0, :nothing, 7)
+  receiver.change_timing(Timing { ..timing, max_age }, 0)
+
+  // The cabinet's cycle 5,001 begins during the box's cycle 10.
+  reply = sender.reply(receiver.ask(10), 5000)
+  frame = sender.seal("go", 5001)
+  expect receiver.receive(reply, 10) is none
+
+  last_chance = 10 + promised_age(max_age)
+  if each(true, false) {
+    expect receiver.receive(frame, last_chance)?.cycle == 5001
+  } else {
+    expect receiver.receive(frame, last_chance + 1) fails :stale(5001)
+  }
+}
