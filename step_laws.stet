@@ -14,11 +14,14 @@ pub type Happening =
   | to_sender(Int)
   | to_receiver(Int)
 
+pub type Ticking = together | sender_next | receiver_next
+
 // `at` is by the receiver's own count.
 data Sent { frame: List<u8>, at: u32 }
 
-// While both counts tick together and neither end restarts, no message is delivered more than
-// the max_age in use after it was sealed.
+// While both counts tick at one rate and neither end restarts, no message is delivered more than
+// the max_age in use after it was sealed. If their cycles don't begin together, the two ends tick
+// in turn, and anything may happen in between.
 pub fn no_delivery_is_older_than_max_age(
   plan: Plan,
   route: Route,
@@ -28,6 +31,7 @@ pub fn no_delivery_is_older_than_max_age(
   sender_saved: Saved,
   sender_started: u32,
   started: u32,
+  ticking: Ticking,
   happenings: [Happening],
 ) -> Bool {
   proved require plan.has(route) and rival_of(plan, route) is none
@@ -40,7 +44,7 @@ pub fn no_delivery_is_older_than_max_age(
   var sender = Sender.new(plan, route, sender_saved), wire = List<Sent>()
   var receiver =
     SteppedReceiver.new(plan, route, timing, started, saved, stepping.life, stepping.start_number)
-  var now = started, sender_now = sender_started, in_use = timing
+  var now = started, sender_now = sender_started, in_use = timing, turn = ticking
   for happening in happenings {
     invariant receiver.timing() == in_use and receiver.receiver.clock <= now
 
@@ -58,8 +62,13 @@ pub fn no_delivery_is_older_than_max_age(
 
     match happening {
       :tick => if max(now, sender_now) < 0xffff_ffff {
-        now += 1
-        sender_now += 1
+        if turn is not :sender_next { now += 1 }
+        if turn is not :receiver_next { sender_now += 1 }
+        turn = match turn {
+          :together => :together
+          :sender_next => :receiver_next
+          :receiver_next => :sender_next
+        }
       }
       :seal(payload) => {
         frame = sender.seal(payload, sender_now) catch _ { continue }
