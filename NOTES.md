@@ -27,8 +27,8 @@
 7. The reason that either end gives for rejecting an undamaged frame of the plan is a true one,
    even for a cycle that a wider window has brought back into view.
 8. While both counts tick at one rate and neither end restarts, a stepped receiver never delivers a
-   message more cycles after it was sealed than the `max_age` in use, however frames are lost,
-   delayed or repeated.
+   message more than `max_age + 1` cycles after it was sealed, by the `max_age` in use, however
+   frames are lost, delayed or repeated. If the two ends' cycles begin together, it's `max_age`.
 9. An end's link count is its own count plus a shift that never shrinks. It never wraps: past
    2^32 - 1, an end refuses to seal, ask or reply.
 10. No message is delivered outside the window that's in use when it arrives.

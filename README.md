@@ -66,7 +66,9 @@ watchdog on that count, because a live link stays live if it stops.
 | `receiver.timing` | The timing in use. |
 
 Silence counts from a message's arrival, so a command can be in force until `max_age + max_silence`
-cycles after its own. That's the `max_age` when it arrived, and the `max_silence` in use.
+cycles after its own. That's the `max_age` when it arrived, and the `max_silence` in use. If the two
+ends' cycles don't begin together, it may have been sealed one cycle before that, so a safety limit
+calls for lowering `max_age` by one.
 
 The receive window runs from `now - max_age` to `now + max_lead`, and each of those limits can be
 up to 65,535. A rejection is the first of these that applies.
@@ -295,8 +297,14 @@ message's own trip takes the place of the reply's. So **a whole round trip comes
 and only the rest is left for delay. With one cycle each way and a `max_age` of 4, a message arrives
 looking 2 cycles old, and has 2 to spare. Leave one for drift, and a `max_lead` of at least 1.
 
-Ages are in whole cycles, so allow one more if the two ends' cycles don't begin together. If trips
-vary, each exchange can push both link counts ahead by the difference, which uses cycles up sooner.
+If trips vary, each exchange can push both link counts ahead by the difference, which uses cycles up
+sooner.
+
+**How old a message can be.** Unless the two ends' cycles begin together, the cabinet's count ticks
+partway through the box's cycle, and a message can look one cycle younger than it is. So **the true
+limit is `max_age + 1`,** for either kind of receiver. If you have a safety limit, **lower `max_age`
+by one:** for a limit of four cycles, use 3. That leaves one less for the round trip. Ages are in
+whole cycles of the box's count, and a cabinet's count that runs fast adds what it has gained.
 
 **After a restart,** a stepped receiver bars the cycles up to the count in the first reply that it
 accepts, and no others. The sender jumps to the box's saved cycle and past its own, so saving ahead
@@ -448,9 +456,10 @@ Of plans, senders and ordinary receivers:
 - `receive` and `state` never panic, and they and `trailer` never allocate.
 
 Of the exchange:
-- While both counts tick together and neither end restarts, a stepped receiver never delivers a
-  message more than `max_age` cycles after it was sealed, however frames are lost, delayed or
-  repeated. That supposes that none of the route's frames is left over from an earlier start.
+- While both counts tick at one rate and neither end restarts, a stepped receiver never delivers a
+  message more than `max_age + 1` cycles after it was sealed, however frames are lost, delayed or
+  repeated. If their cycles begin together, it's `max_age`. That supposes that none of the route's
+  frames is left over from an earlier start.
 - No undamaged request, reply or message of the plan is taken for another kind or another route's.
   Any end that turns one down gives a true reason, and never calls it damaged. But for a stepped
   receiver, it's only tested that the reason is the first that applies, and that a reply on its own

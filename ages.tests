@@ -97,7 +97,7 @@ test "an ordinary receiver whose count is set back delivers a held message when 
 }
 
 // The most cycles after its sealing that NOTES.md says a message can be delivered.
-fn promised_age(max_age: u16) -> u32 { max_age }
+fn promised_age(max_age: u16) -> u32 { u32(max_age) + 1 }
 
 test "case 6: with cycles that don't begin together, the promised age is the true limit" {
   max_age = u16(each(4, 3))

@@ -12,6 +12,7 @@ import ./sender { Sender }
 // All of these are counts of cycles.
 pub data Timing {
   // How far a message's cycle may be behind the receiver's, through delay or a slow sender's count.
+  // If the two ends' cycles don't begin together, a message can really be one cycle older.
   max_age: u16,
   // How far it may be ahead, when the sender's count is ahead of the receiver's.
   max_lead: u16,

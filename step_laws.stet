@@ -20,9 +20,9 @@ pub type Ticking = together | sender_next | receiver_next
 data Sent { frame: List<u8>, at: u32 }
 
 // While both counts tick at one rate and neither end restarts, no message is delivered more than
-// the max_age in use after it was sealed. If their cycles don't begin together, the two ends tick
-// in turn, and anything may happen in between.
-pub fn no_delivery_is_older_than_max_age(
+// the max_age in use after it was sealed, or one cycle more if their cycles don't begin together.
+// The two ends then tick in turn, and anything may happen in between.
+pub fn no_delivery_is_older_than_promised(
   plan: Plan,
   route: Route,
   timing: Timing,
@@ -45,7 +45,9 @@ pub fn no_delivery_is_older_than_max_age(
   var receiver =
     SteppedReceiver.new(plan, route, timing, started, saved, stepping.life, stepping.start_number)
   var now = started, sender_now = sender_started, in_use = timing, turn = ticking
+  slack = if ticking is :together { 0 } else { 1 }
   for happening in happenings {
+    invariant (turn is :together) == (ticking is :together)
     invariant receiver.timing() == in_use and receiver.receiver.clock <= now
 
     // Only its first reply takes the sender past the saved cycle, so it can't jump ahead later.
@@ -53,11 +55,17 @@ pub fn no_delivery_is_older_than_max_age(
     invariant not sender.is_waiting(sender_now)
       or every sent in wire { not is_sealed_as(sent.frame, :reply, route) }
 
-    // Once a reply has been accepted, the sender's link count is never ahead of the receiver's.
+    // Once a reply has been accepted, only the slack can put the sender's link count ahead.
     invariant not receiver.has_had_reply
-      or sender.link_count(sender_now) <= receiver.link_count(now)
+      or lead_of(sender, sender_now, now, turn) <= receiver.receiver.shift + slack
     invariant every sent in wire {
-      sent.is_honest(route, sender.link_count(sender_now) - now, receiver.receiver.shift, now)
+      sent.is_honest(
+        route,
+        lead_of(sender, sender_now, now, turn),
+        receiver.receiver.shift,
+        slack,
+        now,
+      )
     }
 
     match happening {
@@ -92,7 +100,7 @@ pub fn no_delivery_is_older_than_max_age(
       :to_receiver(index) => {
         sent = wire.get(index) else continue
         delivery = receiver.receive(sent.frame, now) catch _ { continue }
-        if delivery is not none and Int(now) - sent.at > in_use.max_age { return false }
+        if delivery is not none and Int(now) - sent.at > in_use.max_age + slack { return false }
       }
     }
   }
@@ -106,9 +114,20 @@ spec fn is_not_of(frame: [u8], route: Route) -> Bool {
     and not is_sealed_as(frame, :reply, route)
 }
 
-// Why no frame on the wire can make a message look young. The leads are how far each end's link
-// count is now ahead of the receiver's own count.
-spec fn Sent.is_honest(self, route: Route, sender_lead: Int, receiver_lead: Int, now: u32) -> Bool {
+spec fn lead_of(sender: Sender, sender_now: u32, now: u32, turn: Ticking) -> Int {
+  sender.link_count(sender_now) - now + if turn is :sender_next { 1 } else { 0 }
+}
+
+// Why no frame on the wire can make a message look younger by more than the slack. The leads are
+// how far each end's link count is ahead of the receiver's own count, at the end of that cycle.
+spec fn Sent.is_honest(
+  self,
+  route: Route,
+  sender_lead: Int,
+  receiver_lead: Int,
+  slack: Int,
+  now: u32,
+) -> Bool {
   if cycle_of(@frame, residue_of(route)) is some(cycle) { return cycle <= @at + sender_lead }
   if is_not_of(@frame, route) { return true }
   contents = Contents.of(@frame)
@@ -116,7 +135,7 @@ spec fn Sent.is_honest(self, route: Route, sender_lead: Int, receiver_lead: Int,
   if is_sealed_as(@frame, :request, route) {
     contents.asked_at <= now and lead <= receiver_lead
   } else {
-    sender_lead <= max(lead, receiver_lead)
+    sender_lead <= max(lead, receiver_lead) + slack
   }
 }
 

@@ -227,7 +227,8 @@ fn SteppedReceiver.accept_reply(edit self, reply: Contents) fails Rejection {
   if @receiver.clock - reply.asked_at > @receiver.timing.max_age { fail :late }
 
   // The reply may have been made at any time since its request. Supposing the earliest can make a
-  // message look older than it is, but never younger.
+  // message look older than it is. It only looks younger, by one cycle, if the sender's count ticks
+  // partway through this end's cycles.
   if reply.link_count > @link_count(reply.asked_at) {
     @receiver.shift = reply.link_count - reply.asked_at
   }
