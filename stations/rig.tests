@@ -66,6 +66,8 @@ pub data Wire {
   trip: Int = 1,
   // While it's down, what would arrive is lost.
   is_down: Bool = false,
+  // Whether frames that arrive in one cycle are read with the last one sent first.
+  reverses: Bool = false,
   buffer: List<List<u8>> = [],
   // How much of the buffer's first frame has gone.
   bytes_gone: Int = 0,
@@ -90,7 +92,7 @@ fn Wire.carry(edit self, take sent: List<List<u8>>, time: Int) {
 fn Wire.arrivals(edit self, time: Int) -> List<List<u8>> {
   arrived = @frames.filter(((at, _)) => at == time).map(((_, frame)) => frame)
   @frames.retain(((at, _)) => at > time)
-  if @is_down { [] } else { arrived }
+  if @is_down { [] } else if @reverses { arrived.reversed() } else { arrived }
 }
 
 // Takes off the line the frame that was sent last.

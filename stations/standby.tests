@@ -1,6 +1,6 @@
 // README.md's switch to a standby line and back.
 import unsent { Timing }
-import ./rig { Rig, Setup, main_line }
+import ./rig { FakeSite, Rig, Setup, Wire, main_line }
 
 const standby = Timing { max_age: 8, max_lead: 1, max_silence: 6 }
 
@@ -47,4 +47,33 @@ test "back on the main line, messages look as old as before until the next excha
   :stepped(box, _) = edit rig.box else panic("the box is stepped")
   box.receiver.change_timing(main_line, now)
   expect box.receiver.receive(frame, now + 1) fails :stale(_)
+}
+
+// Frames that are on the standby line still arrive.
+fn switch_back(edit rig: Rig) {
+  rig.set_trip(1)
+  rig.to_main_line()
+}
+
+test "case 7: the switch back keeps the link live, from four or six cycles each way" {
+  trip = each(4, 6)
+  timing = Timing { max_age: u16(2 * trip + 2), max_lead: 1, max_silence: u32(2 * trip - 1) }
+  to_box = Wire { trip, reverses: each(false, true) }
+  var rig =
+    Rig.new(Setup { timing, to_box, to_cabinet: Wire { trip, reverses: each(false, true) } })
+  _ = rig.run_to(99)
+  expect rig.run_to(each(200..=224) - 1) == []
+  switch_back(edit rig)
+  expect rig.run(50) == [] and rig.timing() == main_line
+  expect rig.run(51) == []
+}
+
+test "case 8: it works in the last 100 cycles of the box's count" {
+  wire = Wire { trip: 3 }
+  box_site = FakeSite { now: 4_294_967_000 }
+  var rig = Rig.new(Setup { timing: standby, box_site, to_box: wire, to_cabinet: wire })
+  _ = rig.run_to(19)
+  expect rig.run_to(199) == []
+  switch_back(edit rig)
+  expect rig.run_to(250) == [] and rig.timing() == main_line
 }
