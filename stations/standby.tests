@@ -77,3 +77,45 @@ test "case 8: it works in the last 100 cycles of the box's count" {
   switch_back(edit rig)
   expect rig.run_to(250) == [] and rig.timing() == main_line
 }
+
+type Trip = Int where 1 <= it <= 40
+type Spare = Int where 0 <= it <= 3
+
+// The route may fall back again at any time, even before the timing has been tightened.
+data Episode { cycles_on_standby: u8, cycles_on_main_line: u8 }
+
+test "the link stays live through any switches, with any standby line that fits its timing" (
+  trips: (Trip, Trip),
+  spare_age: Spare,
+  reverses: (Bool, Bool),
+  episodes: [Episode; 2],
+) {
+  to_box = Wire { reverses: reverses.0 }
+  var rig = Rig.new(Setup { to_box, to_cabinet: Wire { reverses: reverses.1 } })
+  _ = rig.run(20)
+
+  max_age = u16(trips.0 + trips.1 + spare_age)
+  for episode in episodes {
+    rig.world.to_box.trip = trips.0
+    rig.world.to_cabinet.trip = trips.1
+    rig.to_standby(Timing { max_age, max_lead: 1, max_silence: u32(trips.0) })
+    expect rig.run(episode.cycles_on_standby) == []
+    switch_back(edit rig)
+    expect rig.run(episode.cycles_on_main_line) == []
+  }
+
+  expect rig.run(max_age + 30) == [] and rig.timing() == main_line
+  expect rig.run(100) == []
+}
+
+test "so it does if the main line is narrow, or the standby line's frames are lost" {
+  trip = each(3, 6, 30)
+  timing = Timing { max_age: u16(2 * trip + 2), max_lead: 1, max_silence: u32(2 * trip - 1) }
+  var rig = Rig.new(Setup { timing, to_box: Wire { trip }, to_cabinet: Wire { trip } })
+  _ = rig.run(each(200..225))
+  if each(true, false) { rig.lose_frames() }
+  rig.world.to_box.speed = each(22, 1000)
+  rig.world.to_cabinet.speed = rig.world.to_box.speed
+  switch_back(edit rig)
+  expect rig.run(200) == [] and rig.timing() == main_line
+}
