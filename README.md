@@ -260,17 +260,12 @@ pub fn SteppedBox.run_cycle(edit self, now: u32) {
   is_restrictive = @receiver.state(now) is :restrictive
   if is_restrictive { fall_back() }
 
-  needs_reply = is_restrictive or not @has_answer_after(Int(now) - 25)
-  if needs_reply and now >= @next_ask {
+  has_recent_reply = @receiver.last_in_step is some(last) and last > Int(now) - 25 + step_life
+  if (is_restrictive or not has_recent_reply) and now >= @next_ask {
     // Asking more often can fill a narrow line, and make every reply late.
     @next_ask = Int(now) + 5
     { send(@receiver.ask(now)) } catch refusal { report("{refusal}") }
   }
-}
-
-// Whether a request that was made after this cycle has been answered.
-fn SteppedBox.has_answer_after(self, cycle: Int) -> Bool {
-  @receiver.last_in_step is some(last) and last - step_life > cycle
 }
 ```
 
@@ -326,7 +321,8 @@ ones, and an old one that's held up can then be delivered after them, however ol
 ## Changing the timing
 Either kind of receiver can take any new timing while it runs, any number of times. Here the
 stepped box above falls back to a slower line, and keeps its command. For three cycles each way,
-`standby` could be `Timing { max_age: 8, max_lead: 1, max_silence: 6 }`.
+`standby` could be `Timing { max_age: 8, max_lead: 1, max_silence: 6 }`. Make a `Switch` at each
+start, and start the box with the timing of the line that's in use.
 
 ```stet
 pub data Switch { main_line: Timing, standby: Timing, back_at: u32? = none }
@@ -334,29 +330,35 @@ pub data Switch { main_line: Timing, standby: Timing, back_at: u32? = none }
 // Call this when the route falls back to the standby line, and before the deadline.
 pub fn Switch.to_standby(edit self, edit box: SteppedBox, now: u32) {
   @back_at = none
-  box.receiver.change_timing(@standby, now)
+  box.receiver.change_timing(@standby, now) catch refusal { report("{refusal}") }
 }
 
 // Call this when the main line is back.
-pub fn Switch.to_main_line(edit self, edit box: SteppedBox, now: u32) {
-  @back_at = now
-  send(box.receiver.ask(now))
-}
+pub fn Switch.to_main_line(edit self, now: u32) { @back_at = now }
 
 // Call this in every cycle, after the box's own `run_cycle`.
 pub fn Switch.run_cycle(edit self, edit box: SteppedBox, now: u32) {
   back_at = @back_at else return
 
-  // Wait until that request or a later one has been answered.
-  if box.receiver.last_in_step is some(last) and last >= back_at + step_life {
-    box.receiver.change_timing(@main_line, now)
+  // Wait until a request from after this cycle has been answered. It may not fit in a u32.
+  standby_ends = Int(back_at) + @standby.max_age
+  if box.receiver.last_in_step is some(last) and last > standby_ends + step_life {
+    box.receiver.change_timing(@main_line, now) catch refusal {
+      report("{refusal}")
+      return
+    }
+
     @back_at = none
   }
 }
 ```
 
-The wait is there because messages still look older by the standby line's trip until the next
-exchange. An ordinary receiver can tighten as soon as its messages come by the main line.
+The wait is there because messages look older by the standby line's trip until the next exchange,
+and a request that's still on that line can undo an exchange. After the standby `max_age`, any reply
+to such a request is late, so the next exchange lasts. The box asks every 25 cycles, so it tightens
+within about 30 more. The standby line has to fit its timing, with the round trip within `max_age`
+and well within the step life, and a message's trip within `max_silence`. An ordinary receiver can
+tighten as soon as its messages come by the main line.
 
 - **The window** applies to every message that arrives from then on, whenever it was sealed, so one
   that was stale or early may be delivered if it comes again. The new `max_age` also decides whether
@@ -486,6 +488,10 @@ Of a change of timing, for both kinds of receiver:
   the timing, records `now`, moves the deadline of a command in force, and changes nothing else.
 - `change_timing` never panics or allocates.
 
+Of the stations on this page:
+- Once one has started, none of its calls panics or fails, whatever arrives and whatever `now` is.
+  That leaves out your own calls, and `ask`, whose count of requests would overflow at 2^63.
+
 ## What's only tested
 - That the checks are the standard CRC-32 and CRC-32C, against a version that goes a bit at a time.
 - That damage is caught.
@@ -507,7 +513,7 @@ Of a change of timing, for both kinds of receiver:
 - That the stations above save as they should, so that either kind of box acts on commands in the
   order of their sealing, through restarts of either end.
 - That either kind of box falls back when a save fails, until it acts on a later delivery.
-- That the switch to a standby line and back keeps the link live.
+- That the switch to a standby line and back keeps the link live, with trips of up to 40 cycles.
 - That saving ahead, as under Restarts, keeps deliveries in order, and what it costs in writes and
   lost messages.
 - The text of each rejection and refusal.

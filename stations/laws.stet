@@ -26,7 +26,7 @@ pub fn a_stepped_box_never_stops(edit box: SteppedBox, edit switch: Switch, call
   match call {
     :run_cycle => box.run_cycle(now)
     :to_standby => switch.to_standby(edit box, now)
-    :to_main_line => switch.to_main_line(edit box, now)
+    :to_main_line => switch.to_main_line(now)
     :run_switch => switch.run_cycle(edit box, now)
   }
 }

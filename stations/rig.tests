@@ -216,10 +216,7 @@ pub fn Rig.to_standby(edit self, standby: Timing) {
 }
 
 pub fn Rig.to_main_line(edit self) {
-  now = copy @world.box_site.now
-  if edit @box is :stepped(box, switch) {
-    with Site = edit @world.box_site { switch.to_main_line(edit box, now) }
-  }
+  if edit @box is :stepped(_, switch) { switch.to_main_line(@world.box_site.now) }
 }
 
 pub fn Rig.timing(self) -> Timing {

@@ -96,17 +96,12 @@ pub fn SteppedBox.run_cycle(edit self, now: u32) {
   is_restrictive = @receiver.state(now) is :restrictive
   if is_restrictive { fall_back() }
 
-  needs_reply = is_restrictive or not @has_answer_after(Int(now) - 25)
-  if needs_reply and now >= @next_ask {
+  has_recent_reply = @receiver.last_in_step is some(last) and last > Int(now) - 25 + step_life
+  if (is_restrictive or not has_recent_reply) and now >= @next_ask {
     // Asking more often can fill a narrow line, and make every reply late.
     @next_ask = Int(now) + 5
     { send(@receiver.ask(now)) } catch refusal { report("{refusal}") }
   }
-}
-
-// Whether a request that was made after this cycle has been answered.
-fn SteppedBox.has_answer_after(self, cycle: Int) -> Bool {
-  @receiver.last_in_step is some(last) and last - step_life > cycle
 }
 
 pub data Switch { main_line: Timing, standby: Timing, back_at: u32? = none }
@@ -114,22 +109,24 @@ pub data Switch { main_line: Timing, standby: Timing, back_at: u32? = none }
 // Call this when the route falls back to the standby line, and before the deadline.
 pub fn Switch.to_standby(edit self, edit box: SteppedBox, now: u32) {
   @back_at = none
-  box.receiver.change_timing(@standby, now)
+  box.receiver.change_timing(@standby, now) catch refusal { report("{refusal}") }
 }
 
 // Call this when the main line is back.
-pub fn Switch.to_main_line(edit self, edit box: SteppedBox, now: u32) {
-  @back_at = now
-  send(box.receiver.ask(now))
-}
+pub fn Switch.to_main_line(edit self, now: u32) { @back_at = now }
 
 // Call this in every cycle, after the box's own `run_cycle`.
 pub fn Switch.run_cycle(edit self, edit box: SteppedBox, now: u32) {
   back_at = @back_at else return
 
-  // Wait until that request or a later one has been answered.
-  if box.receiver.last_in_step is some(last) and last >= back_at + step_life {
-    box.receiver.change_timing(@main_line, now)
+  // Wait until a request from after this cycle has been answered. It may not fit in a u32.
+  standby_ends = Int(back_at) + @standby.max_age
+  if box.receiver.last_in_step is some(last) and last > standby_ends + step_life {
+    box.receiver.change_timing(@main_line, now) catch refusal {
+      report("{refusal}")
+      return
+    }
+
     @back_at = none
   }
 }
