@@ -1,9 +1,9 @@
 # Notes
 
 ## Open questions about the spec
-1. Should a longer `max_silence` bring back a command whose deadline has passed? It's taken not to,
-   since that command is no longer in force, and rule 5 says that only a fresh message ends a
-   silence. So a station has to loosen the timing before the deadline to keep its command.
+1. Should the 20 cycles in which a narrow line comes back also hold if it keeps its frames through
+   an outage, and doesn't lose them? They're taken not to, since a full buffer alone can take longer
+   than that to empty. Such a line still comes back by itself.
 
 ## Rules that must always hold
 1. A receiver never accepts an undamaged message twice, or after a later one, in cycles 0 to
@@ -19,7 +19,8 @@
 4. A rejected frame or a reply never postpones the silence deadline, which counts from the last
    delivery's arrival, by the receiver's own count.
 5. After silence, or a count that went back by even one step, the link is restrictive, and stays so
-   until a fresh message is accepted. That ends it, with no operator. A change of timing doesn't.
+   until a fresh message is accepted. That ends it, with no operator. A change of timing doesn't, so
+   a longer `max_silence` never brings back a command whose deadline has passed.
 6. A fresh, intact message from the right cabinet is always delivered, exactly as it was sent,
    unless its cycle is barred or a stepped receiver is out of step. An ordinary receiver bars those
    up to the greater of the saved cycle and its first `now + max_lead`, and no others. A stepped one
