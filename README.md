@@ -167,8 +167,9 @@ pub fn Cabinet.run_cycle(edit self, now: u32) {
 }
 ```
 
-**If a save fails, fall back** in that cycle, and stay so until you act on a later delivery. `state`
-won't tell you to, since the link is still live. So `fall_back` has to last until the next `act_on`.
+**If a box's save fails, fall back** in that cycle, and stay so until you act on a later delivery.
+`state` won't tell you to, since the link is still live. So `fall_back` has to last until the next
+`act_on`.
 
 Stop using the old sender or receiver. A write that's cut short has to leave the old cycle or the
 new one, and storage that can't be read isn't `:nothing`. When a cabinet that has already run begins
@@ -223,8 +224,9 @@ Requests need no route of their own.
 | `:clock_went_back` | A receiver's `now` is less than one that you passed before, or a sender's is less than one at which it has sealed or replied. |
 | `:out_of_cycles` | The link count is past 2^32 - 1, or a reply would take it there. `seal` and `trailer` fail with this too. |
 
-Each station hands every frame to each of its ends. The cabinet is the one under Restarts, and here's
-the box. On a line of one cycle each way, give it `Timing { max_age: 4, max_lead: 1, max_silence: 3 }`.
+Each station hands every frame to each of its ends, so `arrivals` has to give each of them all of
+that cycle's frames. The cabinet is the one under Restarts, and here's the box. On a line of one
+cycle each way, give it `Timing { max_age: 4, max_lead: 1, max_silence: 3 }`.
 
 ```stet
 const step_life = 100
@@ -303,9 +305,10 @@ whole cycles of the box's count, and a cabinet's count that runs fast adds what 
 
 **After a restart,** a stepped receiver bars the cycles up to the count in the first reply that it
 accepts, and no others. The sender jumps to the box's saved cycle and past its own, so saving ahead
-uses up cycles but doesn't keep the link down. Commands are acted on in the order of their sealing.
-But a message doesn't say which start sealed it, so **a restart can still make one look younger than
-it is,** by putting the sender's link count ahead of the receiver's:
+uses up cycles but doesn't keep the link down. Until it's asked, a restarted cabinet may report
+`CycleUsed`. Commands are acted on in the order of their sealing. But a message doesn't say which
+start sealed it, so **a restart can still make one look younger than it is,** by putting the
+sender's link count ahead of the receiver's:
 - A sender restarts with a count that's ahead, or its count jumps ahead.
 - A restarted sender jumps past its saved cycle, and that reply is lost or late.
 - The receiver restarts with a lower link count, and a request from before that is held up.
@@ -340,7 +343,7 @@ pub fn Switch.to_main_line(edit self, now: u32) { @back_at = now }
 pub fn Switch.run_cycle(edit self, edit box: SteppedBox, now: u32) {
   back_at = @back_at else return
 
-  // Wait until a request from after this cycle has been answered. It may not fit in a u32.
+  // Wait for the answer to a request that was made after any slow one could still be answered.
   standby_ends = Int(back_at) + @standby.max_age
   if box.receiver.last_in_step is some(last) and last > standby_ends + step_life {
     box.receiver.change_timing(@main_line, now) catch refusal {

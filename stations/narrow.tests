@@ -96,3 +96,9 @@ test "a line that stalls, and keeps its frames, comes back once its buffers have
   _ = rig.run(2 * 1024 / 5)
   expect rig.run(130) == []
 }
+
+test "the least speed is enough for commands of 64 KB too" {
+  var rig = on_line(least_speed(65_536), least_buffer(65_536), 65_536)
+  suffer(edit rig, Outage { after: 30, length: 110, direction: :both })
+  expect_live_after_20_cycles(edit rig)
+}

@@ -119,7 +119,7 @@ pub fn Switch.to_main_line(edit self, now: u32) { @back_at = now }
 pub fn Switch.run_cycle(edit self, edit box: SteppedBox, now: u32) {
   back_at = @back_at else return
 
-  // Wait until a request from after this cycle has been answered. It may not fit in a u32.
+  // Wait for the answer to a request that was made after any slow one could still be answered.
   standby_ends = Int(back_at) + @standby.max_age
   if box.receiver.last_in_step is some(last) and last > standby_ends + step_life {
     box.receiver.change_timing(@main_line, now) catch refusal {
