@@ -343,7 +343,7 @@ pub fn Switch.to_main_line(edit self, now: u32) { @back_at = now }
 pub fn Switch.run_cycle(edit self, edit box: SteppedBox, now: u32) {
   back_at = @back_at else return
 
-  // Wait for the answer to a request that was made after any slow one could still be answered.
+  // A request on the standby line may be answered until this cycle, so wait for a later exchange.
   standby_ends = Int(back_at) + @standby.max_age
   if box.receiver.last_in_step is some(last) and last > standby_ends + step_life {
     box.receiver.change_timing(@main_line, now) catch refusal {
