@@ -1,5 +1,5 @@
 import random
-import ./plain { plain_frame }
+import ./tests/plain { plain_frame }
 
 fn plain_checks(payload: [u8], cycle: u32, sender: u32, receiver: u32) -> u64 {
   plain_frame(payload, cycle, sender, receiver).load_le64(payload.size)

@@ -1,4 +1,4 @@
-import ./plain { plain_frame }
+import ./tests/plain { plain_frame }
 
 const west = Route { sender: 11, receiver: 1 }
 

@@ -2,7 +2,7 @@
 part laws, reasons, step_laws, stepped, timing_laws
 
 import ./checks { Residue, checks_size, cycle_of, senders_differ }
-import ./exchange {
+import ./exchange_frames {
   Contents, Refusal, exchange_size, identify, is_foreign_to, is_frame_of, is_sealed_as, rival_of,
 }
 import ./plan { NotInPlan, Plan, Route, residue_of }

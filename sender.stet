@@ -2,7 +2,7 @@
 part sender_laws
 
 import ./checks { Residue, checks_for, checks_size, cycle_of }
-import ./exchange { Contents, Refusal, exchange_size, identify, is_foreign_to, is_frame_of }
+import ./exchange_frames { Contents, Refusal, exchange_size, identify, is_foreign_to, is_frame_of }
 import ./plan { NotInPlan, Plan, Route, residue_of }
 import ./receiver { Saved }
 

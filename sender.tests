@@ -1,5 +1,5 @@
 import codec
-import ./plain { plain_frame, plain_reply, plain_request }
+import ./tests/plain { plain_frame, plain_reply, plain_request }
 
 const west = Route { sender: 11, receiver: 1 }
 const east = Route { sender: 12, receiver: 1 }

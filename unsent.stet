@@ -6,7 +6,7 @@ pub module
 // Nothing that arrives on the wire can crash a station.
 must only panic explicitly
 
-import ./exchange
+import ./exchange_frames
 import ./plan
 import ./receiver
 import ./sender
@@ -18,7 +18,7 @@ pub type NotInPlan = plan.NotInPlan
 
 pub type Sender = sender.Sender
 pub type CycleUsed = sender.CycleUsed
-pub type Refusal = exchange.Refusal
+pub type Refusal = exchange_frames.Refusal
 
 pub type Receiver = receiver.Receiver
 pub type SteppedReceiver = receiver.SteppedReceiver

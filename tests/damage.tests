@@ -1,5 +1,5 @@
-// Rule 2, for the kinds of damage that a serial link does, on the payloads that it really carries.
-import ./unsent { Plan, Receiver, Route, Sender, Timing }
+// The kinds of damage that a serial link does, on the payloads that it really carries.
+import unsent { Plan, Receiver, Route, Sender, Timing }
 
 const west = Route { sender: 11, receiver: 1 }
 const east = Route { sender: 12, receiver: 1 }

@@ -1,6 +1,6 @@
-// Rule 1 across restarts, for a caller that does just what README.md says.
+// An ordinary receiver across restarts, with a saved cycle and without one.
+import unsent { Plan, Receiver, Rejection, Route, Saved, Timing }
 import ./plain { plain_frame }
-import ./unsent { Plan, Receiver, Rejection, Route, Saved, Timing }
 
 const west = Route { sender: 11, receiver: 1 }
 const east = Route { sender: 12, receiver: 1 }

@@ -10,8 +10,8 @@ import ./plan { Plan, Route, residue_of }
 pub const exchange_size = 32
 const contents_size = 24
 
-// Most numbers wouldn't do. exchange.tests shows that slight damage can't change a signature by
-// this one, and that small station numbers leave every twin out of the plan.
+// Most numbers wouldn't do. exchange_frames.tests shows that slight damage can't change a signature
+// by this one, and that small station numbers leave every twin out of the plan.
 const twin_bits: u32 = 0x4c49_4e4b
 
 pub type Kind = message | request | reply

@@ -1,6 +1,6 @@
-// Changing a receiver's timing while it runs, one case at a time.
+// Changing either kind of receiver's timing while it runs.
+import unsent { Plan, Receiver, Route, Saved, Sender, SteppedReceiver, Timing }
 import ./plain { plain_frame }
-import ./unsent { Plan, Receiver, Route, Saved, Sender, SteppedReceiver, Timing }
 
 const west = Route { sender: 11, receiver: 1 }
 

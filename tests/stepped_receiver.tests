@@ -1,6 +1,6 @@
-// The exchange, one case at a time. Each time is by the own count of the end that acts.
+// A stepped receiver and its sender, a call at a time. Times are by the count of the end that acts.
 import ./plain { plain_frame }
-import ./unsent {
+import unsent {
   NoExchange, NotInPlan, Plan, Receiver, Route, Saved, Sender, SteppedReceiver, Timing,
 }
 

@@ -1,5 +1,5 @@
 // What README.md says can make a message look younger than it is.
-import ./unsent { Plan, Receiver, Route, Saved, Sender, SteppedReceiver, Timing }
+import unsent { Plan, Receiver, Route, Saved, Sender, SteppedReceiver, Timing }
 
 const west = Route { sender: 11, receiver: 1 }
 const timing = Timing { max_age: 4, max_lead: 1, max_silence: 3 }

@@ -1,7 +1,7 @@
-// Runs both ends over a hostile link, beside a model that's written from the rules of the exchange.
+// Runs a sender and a stepped receiver over a hostile link, beside a model of the exchange's rules.
 // The model is told the truth about each frame, so it reads none, and it lists its requests.
 import random
-import ./unsent {
+import unsent {
   CycleUsed, Delivery, Plan, Refusal, Rejection, Route, Saved, Sender, SteppedReceiver, Timing,
 }
 

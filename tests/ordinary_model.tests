@@ -1,6 +1,7 @@
-// Runs the public interface over a hostile link, beside a model that's told the truth about each
+// Runs an ordinary receiver over a hostile link, beside a model that's told the truth about each
 // frame and so needs no checks.
 import random
+import unsent { Delivery, Plan, Receiver, Rejection, Route, Saved, Sender, State, Timing }
 
 const routes = [
   Route { sender: 11, receiver: 1 },
