@@ -1,10 +1,8 @@
 // The bytes of a request and a reply, and how they're told from other frames.
 import codec
 import ./checks { never_cancel, signature_changes }
+import ./tests/fixtures { east, west }
 import ./tests/plain { plain_frame, plain_reply, plain_request }
-
-const west = Route { sender: 11, receiver: 1 }
-const east = Route { sender: 12, receiver: 1 }
 
 fn kind_of(plan: Plan, frame: [u8]) -> (Kind, Route)? {
   payload = frame[..frame.size - 8]

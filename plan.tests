@@ -1,6 +1,5 @@
+import ./tests/fixtures { east, west }
 import ./tests/plain { plain_frame }
-
-const west = Route { sender: 11, receiver: 1 }
 
 // Each other receiver has exactly one sender that clashes with a given route.
 fn clashing_with(route: Route, receiver: u32) -> Route {
@@ -9,7 +8,7 @@ fn clashing_with(route: Route, receiver: u32) -> Route {
 }
 
 test "a plan has just the routes that it was given" {
-  plan = Plan.new([west, Route { sender: 12, receiver: 1 }])
+  plan = Plan.new([west, east])
   expect plan.has(west)
   expect not plan.has(Route { sender: 1, receiver: 11 })
   expect not plan.has(clashing_with(west, 2))
@@ -17,10 +16,7 @@ test "a plan has just the routes that it was given" {
 }
 
 test "two cabinets with one number are refused" {
-  expect Plan.new([west, Route { sender: 12, receiver: 1 }, west]) fails :listed_twice(Route {
-    sender: 11,
-    receiver: 1,
-  })
+  expect Plan.new([west, east, west]) fails :listed_twice(Route { sender: 11, receiver: 1 })
 }
 
 test "routes that would put the same bytes on the wire are refused" (
@@ -50,7 +46,7 @@ test "a refusal's text names the routes at fault" {
   expect Plan.new([west, west]) fails twice and "{twice}" == "route 11 to 1 is listed twice"
 
   other = clashing_with(west, 2)
-  expect Plan.new([west, Route { sender: 12, receiver: 1 }, other]) fails clash
+  expect Plan.new([west, east, other]) fails clash
     and "{clash}"
       == "route 11 to 1 could be confused with route {other.sender} to 2: renumber a station"
 }

@@ -1,64 +1,55 @@
+import ./tests/fixtures {
+  back_to_west, east, last_cycle, message, new_receiver, timing, west, west_to_yard,
+}
 import ./tests/plain { plain_frame, plain_reply, plain_request }
 
-const west = Route { sender: 11, receiver: 1 }
-const east = Route { sender: 12, receiver: 1 }
-const west_to_yard = Route { sender: 11, receiver: 2 }
-const back_to_west = Route { sender: 1, receiver: 11 }
-const usual = Timing { max_age: 3, max_lead: 1, max_silence: 5 }
-
-fn started_at(now: u32, timing: Timing = usual) -> Receiver {
-  Receiver.new(Plan.new([west, east, west_to_yard, back_to_west]), west, timing, now, :nothing)
-}
-
-fn frame(cycle: u32, route: Route = west) -> List<u8> {
-  plain_frame("proceed", cycle, route.sender, route.receiver)
-}
+const usual = timing(3, 1, 5)
 
 test "a fresh message is delivered as it was sent" (payload: List<u8>) {
-  var receiver = started_at(0)
+  var receiver = new_receiver(usual)
   sent = plain_frame(payload, 100, 11, 1)
   delivery = receiver.receive(sent, 100)
   expect delivery.cycle == 100 and delivery.payload == payload
 }
 
 test "the window includes both of its ends" {
-  var receiver = started_at(0)
-  expect receiver.receive(frame(96), 100) fails :stale(96)
-  expect receiver.receive(frame(102), 100) fails :early(102)
-  expect receiver.receive(frame(97), 100) succeeds
-  expect receiver.receive(frame(101), 100) succeeds
+  var receiver = new_receiver(usual)
+  expect receiver.receive(message(96), 100) fails :stale(96)
+  expect receiver.receive(message(102), 100) fails :early(102)
+  expect receiver.receive(message(97), 100) succeeds
+  expect receiver.receive(message(101), 100) succeeds
 }
 
 test "a repeat is told apart from a message that was overtaken" {
-  var receiver = started_at(0)
-  expect receiver.receive(frame(97), 100) succeeds
-  expect receiver.receive(frame(101), 100) succeeds
-  expect receiver.receive(frame(101), 100) fails :repeated(101)
-  expect receiver.receive(frame(97), 100) fails :repeated(97)
-  expect receiver.receive(frame(98), 100) fails :out_of_order(98)
-  expect receiver.receive(frame(97), 101) fails :stale(97)
+  var receiver = new_receiver(usual)
+  expect receiver.receive(message(97), 100) succeeds
+  expect receiver.receive(message(101), 100) succeeds
+  expect receiver.receive(message(101), 100) fails :repeated(101)
+  expect receiver.receive(message(97), 100) fails :repeated(97)
+  expect receiver.receive(message(98), 100) fails :out_of_order(98)
+  expect receiver.receive(message(97), 101) fails :stale(97)
 }
 
 test "a misrouted message is traced to its route, however old it is" (cycle: u32) {
-  var receiver = started_at(0)
-  expect receiver.receive(frame(cycle, east), 100) fails :wrong_sender(Route {
+  var receiver = new_receiver(usual)
+  expect receiver.receive(message(cycle, east), 100) fails :wrong_sender(Route {
     sender: 12,
     receiver: 1,
   })
 
-  expect receiver.receive(frame(cycle, west_to_yard), 100) fails :wrong_receiver(Route {
+  expect receiver.receive(message(cycle, west_to_yard), 100) fails :wrong_receiver(Route {
     sender: 11,
     receiver: 2,
   })
 
-  expect receiver.receive(frame(cycle, back_to_west), 100) fails :wrong_receiver(Route {
+  expect receiver.receive(message(cycle, back_to_west), 100) fails :wrong_receiver(Route {
     sender: 1,
     receiver: 11,
   })
 }
 
 test "a request or a reply is named as one, even on the receiver's own route" (count: u32) {
-  var receiver = started_at(0)
+  var receiver = new_receiver(usual)
   route = each(west, east, back_to_west)
   stations = (route.sender, route.receiver)
   expect receiver.receive(plain_request(stations, 7, 0, 100, count), 100) fails rejection
@@ -67,18 +58,18 @@ test "a request or a reply is named as one, even on the receiver's own route" (c
     and rejection == :stray_reply(route)
   expect receiver.receive(plain_reply((13, 1), 7, 0, 100, count), 100) fails :damaged
   expect receiver.deadline == 0
-  expect receiver.receive(frame(100), 100) succeeds
+  expect receiver.receive(message(100), 100) succeeds
 }
 
 test "a cabinet that isn't in the plan is never accepted" (sender: u32, cycle: u32) {
   if sender == west.sender or sender == east.sender { return }
-  var receiver = started_at(0)
-  expect receiver.receive(frame(cycle, Route { sender, receiver: 1 }), cycle) fails :damaged
+  var receiver = new_receiver(usual)
+  expect receiver.receive(message(cycle, Route { sender, receiver: 1 }), cycle) fails :damaged
 }
 
 test "a frame that's cut short, padded or flipped anywhere is rejected" {
-  var receiver = started_at(0)
-  intact = frame(100)
+  var receiver = new_receiver(usual)
+  intact = plain_frame("proceed", 100, 11, 1)
   for size in 0..8 {
     expect receiver.receive(intact[..size], 100) fails :too_short
   }
@@ -96,7 +87,7 @@ test "a frame that's cut short, padded or flipped anywhere is rejected" {
 }
 
 test "a line that's stuck high or low isn't a message" {
-  var receiver = started_at(0)
+  var receiver = new_receiver(usual)
   for size in 8..100 {
     expect receiver.receive(List.filled(size, u8(0)), 100) fails :damaged
     expect receiver.receive(List.filled(size, u8(0xff)), 100) fails :damaged
@@ -104,51 +95,50 @@ test "a line that's stuck high or low isn't a message" {
 }
 
 test "a restart doesn't let a message in again" {
-  var before = started_at(0)
-  expect before.receive(frame(101), 100) succeeds
-  var after = started_at(100)
-  expect after.receive(frame(101), 100) fails :before_start(101)
-  expect after.receive(frame(102), 101) succeeds
+  var before = new_receiver(usual)
+  expect before.receive(message(101), 100) succeeds
+  var after = new_receiver(usual, now: 100)
+  expect after.receive(message(101), 100) fails :before_start(101)
+  expect after.receive(message(102), 101) succeeds
 }
 
 test "a restart doesn't let in a message that was overtaken" {
-  var before = started_at(0)
-  expect before.receive(frame(101), 100) succeeds
-  var after = started_at(100, Timing { ..usual, max_age: 50 })
-  expect after.receive(frame(99), 100) fails :before_start(99)
+  var before = new_receiver(usual)
+  expect before.receive(message(101), 100) succeeds
+  var after = new_receiver(Timing { ..usual, max_age: 50 }, now: 100)
+  expect after.receive(message(99), 100) fails :before_start(99)
 }
 
 test "a receiver that's started ahead of the count rejects everything until the count gets there" {
-  var before = started_at(0, Timing { ..usual, max_lead: 5 })
-  expect before.receive(frame(105), 100) succeeds
-  var after = started_at(100 + 4, Timing { ..usual, max_lead: 1 })
-  expect after.receive(frame(101), 100) fails :clock_went_back
+  var before = new_receiver(Timing { ..usual, max_lead: 5 })
+  expect before.receive(message(105), 100) succeeds
+  var after = new_receiver(Timing { ..usual, max_lead: 1 }, now: 100 + 4)
+  expect after.receive(message(101), 100) fails :clock_went_back
   expect after.state(100) is :restrictive
-  expect after.receive(frame(104), 104) fails :before_start(104)
-  expect after.receive(frame(105), 104) fails :before_start(105)
-  expect after.receive(frame(106), 105) succeeds
+  expect after.receive(message(104), 104) fails :before_start(104)
+  expect after.receive(message(105), 104) fails :before_start(105)
+  expect after.receive(message(106), 105) succeeds
 }
 
 test "the last cycle is delivered, and the count doesn't wrap around" {
-  last: u32 = 0xffff_ffff
-  var receiver = started_at(last - 5)
-  expect receiver.receive(frame(last), last) succeeds
-  expect receiver.receive(frame(0), last) fails :stale(0)
-  expect receiver.receive(frame(0), 0) fails :clock_went_back
+  var receiver = new_receiver(usual, now: last_cycle - 5)
+  expect receiver.receive(message(last_cycle), last_cycle) succeeds
+  expect receiver.receive(message(0), last_cycle) fails :stale(0)
+  expect receiver.receive(message(0), 0) fails :clock_went_back
 }
 
 test "the narrowest and the widest windows" {
-  var narrow = started_at(0, Timing { max_age: 0, max_lead: 0, max_silence: 0 })
-  expect narrow.receive(frame(1), 1) succeeds
-  expect narrow.receive(frame(1), 1) fails :repeated(1)
-  expect narrow.receive(frame(2), 3) fails :stale(2)
+  var narrow = new_receiver(Timing { max_age: 0, max_lead: 0, max_silence: 0 })
+  expect narrow.receive(message(1), 1) succeeds
+  expect narrow.receive(message(1), 1) fails :repeated(1)
+  expect narrow.receive(message(2), 3) fails :stale(2)
 
-  var wide = started_at(0, Timing { max_age: 65_535, max_lead: 65_535, max_silence: 0 })
-  expect wide.receive(frame(200_000 - 65_535), 200_000) succeeds
-  expect wide.receive(frame(200_001), 200_000) succeeds
-  expect wide.receive(frame(200_000 + 65_535), 200_000) succeeds
-  expect wide.receive(frame(200_000 - 65_535), 200_000) fails :repeated(_)
-  expect wide.receive(frame(200_000), 200_000) fails :out_of_order(_)
+  var wide = new_receiver(Timing { max_age: 65_535, max_lead: 65_535, max_silence: 0 })
+  expect wide.receive(message(200_000 - 65_535), 200_000) succeeds
+  expect wide.receive(message(200_001), 200_000) succeeds
+  expect wide.receive(message(200_000 + 65_535), 200_000) succeeds
+  expect wide.receive(message(200_000 - 65_535), 200_000) fails :repeated(_)
+  expect wide.receive(message(200_000), 200_000) fails :out_of_order(_)
 }
 
 test "a route that the plan hasn't checked can't receive" {
@@ -156,38 +146,38 @@ test "a route that the plan hasn't checked can't receive" {
 }
 
 test "the link is restrictive at first, and after silence, until a fresh message comes" {
-  var receiver = started_at(0)
+  var receiver = new_receiver(usual)
   expect receiver.state(0) is :restrictive
-  expect receiver.receive(frame(98), 100) succeeds
+  expect receiver.receive(message(98), 100) succeeds
   expect receiver.state(105) is :live
   expect receiver.state(106) is :restrictive
-  expect receiver.receive(frame(200), 200) succeeds
+  expect receiver.receive(message(200), 200) succeeds
   expect receiver.state(200) is :live
 }
 
 test "the oldest message is in force until max_age + max_silence cycles after its own" {
-  var receiver = started_at(0)
-  expect receiver.receive(frame(100), 100 + 3) succeeds
+  var receiver = new_receiver(usual)
+  expect receiver.receive(message(100), 100 + 3) succeeds
   expect receiver.state(100 + 3 + 5) is :live
   expect receiver.state(100 + 3 + 5 + 1) is :restrictive
 }
 
 test "a receiver that's started ahead of the count has no deadline still to come" {
-  expect started_at(100 + 4).deadline <= 100
+  expect new_receiver(usual, now: 100 + 4).deadline <= 100
 }
 
 test "no kind of rejected message postpones the deadline" {
-  var receiver = started_at(97)
-  expect receiver.receive(frame(100), 100) succeeds
+  var receiver = new_receiver(usual, now: 97)
+  expect receiver.receive(message(100), 100) succeeds
   goes_back_from = each(100..=110)
   for now in u32(100)..110 {
-    mistimed: List<List<u8>> = [frame(100), frame(99), frame(98), frame(now + 2)]
-    for bad in mistimed + [frame(now, east), frame(now, west_to_yard), frame(now) + [0], []] {
+    mistimed: List<List<u8>> = [message(100), message(99), message(98), message(now + 2)]
+    for bad in mistimed + [message(now, east), message(now, west_to_yard), message(now) + [0], []] {
       expect receiver.receive(bad, now) fails
     }
 
     if now >= goes_back_from {
-      expect receiver.receive(frame(now), now - 1) fails :clock_went_back
+      expect receiver.receive(message(now), now - 1) fails :clock_went_back
     }
 
     deadline = if now < goes_back_from { 106 } else { 0 }
@@ -197,36 +187,35 @@ test "no kind of rejected message postpones the deadline" {
 }
 
 test "turning the count back doesn't revive a silent link" {
-  var receiver = started_at(0)
-  expect receiver.receive(frame(100), 100) succeeds
+  var receiver = new_receiver(usual)
+  expect receiver.receive(message(100), 100) succeeds
   expect receiver.state(106) is :restrictive
   expect receiver.state(101) is :restrictive
-  expect receiver.receive(frame(101), 101) fails :clock_went_back
+  expect receiver.receive(message(101), 101) fails :clock_went_back
 }
 
 test "a count that goes back and catches up doesn't revive the last command" {
-  var receiver = started_at(0)
-  expect receiver.receive(frame(1000), 1000) succeeds
+  var receiver = new_receiver(usual)
+  expect receiver.receive(message(1000), 1000) succeeds
 
   is_polled = each(true, false)
   for now in u32(0)..1000 {
     if is_polled {
       expect receiver.state(now) is :restrictive
     } else {
-      expect receiver.receive(frame(1001 + now), now) fails :clock_went_back
+      expect receiver.receive(message(1001 + now), now) fails :clock_went_back
     }
   }
 
   expect receiver.state(1000) is :restrictive
-  expect receiver.receive(frame(1001), 1001) succeeds
+  expect receiver.receive(message(1001), 1001) succeeds
   expect receiver.state(1001) is :live
 }
 
 test "a count that wraps around leaves the link restrictive" {
-  last: u32 = 0xffff_ffff
-  var receiver = started_at(0, Timing { ..usual, max_silence: last })
-  expect receiver.receive(frame(last), last) succeeds
-  expect receiver.state(last) is :live
+  var receiver = new_receiver(Timing { ..usual, max_silence: last_cycle })
+  expect receiver.receive(message(last_cycle), last_cycle) succeeds
+  expect receiver.state(last_cycle) is :live
   expect receiver.state(0) is :restrictive
 }
 

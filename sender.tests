@@ -1,9 +1,6 @@
 import codec
+import ./tests/fixtures { east, last_cycle, message, new_sender, west }
 import ./tests/plain { plain_frame, plain_reply, plain_request }
-
-const west = Route { sender: 11, receiver: 1 }
-const east = Route { sender: 12, receiver: 1 }
-const last_cycle: u32 = 0xffff_ffff
 
 test "a frame is the payload and the two CRCs" (route: Route, payload: List<u8>, cycle: u32) {
   var sender = Sender.new(Plan.new([route]), route)
@@ -13,12 +10,12 @@ test "a frame is the payload and the two CRCs" (route: Route, payload: List<u8>,
 // This was worked out in Python. If it changes, stations that are already in service will reject
 // every frame from an updated one.
 test "the wire format is pinned by README.md's example" {
-  var sender = Sender.new(Plan.new([west]), west)
+  var sender = new_sender()
   expect codec.hex(sender.seal("go", 1)) == "676f2894c06dc4ea300d"
 }
 
 test "a cycle is only sealed once, and the count doesn't wrap around" {
-  var sender = Sender.new(Plan.new([west]), west)
+  var sender = new_sender()
   expect sender.seal("proceed", 0) succeeds
   expect sender.seal("stop", 0) fails CycleUsed { cycle: 0, last_cycle: 0 }
   expect sender.seal("stop", 0xffff_ffff) succeeds
@@ -26,13 +23,12 @@ test "a cycle is only sealed once, and the count doesn't wrap around" {
 }
 
 test "a route that the plan hasn't checked can't send" {
-  expect Sender.new(Plan.new([west]), Route { sender: 12, receiver: 1 }) fails NotInPlan { .. }
+  expect Sender.new(Plan.new([west]), east) fails NotInPlan { .. }
 }
 
 test "a refusal's text names the route or the cycles at fault" {
   plan = Plan.new([west])
-  expect Sender.new(plan, Route { sender: 12, receiver: 1 }) fails missing
-    and "{missing}" == "route 12 to 1 isn't in the plan"
+  expect Sender.new(plan, east) fails missing and "{missing}" == "route 12 to 1 isn't in the plan"
 
   var sender = Sender.new(plan, west)
   expect sender.seal("proceed", 9) succeeds
@@ -40,31 +36,29 @@ test "a refusal's text names the route or the cycles at fault" {
     and "{used}" == "can't seal cycle 7, since cycle 9 has been sealed"
 }
 
-fn west_sender() -> Sender { Sender.new(Plan.new([west, east]), west) }
-
 fn request(count: u32) -> List<u8> { plain_request((11, 1), 7, 3, 10, count) }
 
 fn reply(count: u32) -> List<u8> { plain_reply((11, 1), 7, 3, 10, count) }
 
 test "a request moves the link count up, and never down" {
-  var sender = west_sender()
+  var sender = new_sender()
   expect sender.reply(request(10), 50)[..] == reply(50)
   expect sender.link_count(50) == 50
   expect sender.reply(request(5031), 51)[..] == reply(5031)
   expect sender.reply(request(10), 52)[..] == reply(5032)
   expect sender.link_count(53) == 5033
-  expect sender.seal("go", 53) == plain_frame("go", 5033, 11, 1)
+  expect sender.seal("go", 53) == message(5033)
 }
 
 test "a cycle of the sender's own count is sealed once, even if the link count moves in it" {
-  var sender = west_sender()
+  var sender = new_sender()
   expect sender.seal("go", 3) succeeds
   expect sender.reply(request(5031), 3) succeeds
   expect sender.seal("go", 3) fails CycleUsed { cycle: 3, last_cycle: 3 }
 }
 
 test "a sender doesn't reply below a count at which it has sealed or replied" {
-  var sender = west_sender()
+  var sender = new_sender()
   if each(true, false) { _ = sender.seal("go", 20) } else { _ = sender.reply(request(0), 20) }
   expect sender.reply(request(5000), 19) fails :clock_went_back
   expect sender.link_count(20) == 20
@@ -72,25 +66,25 @@ test "a sender doesn't reply below a count at which it has sealed or replied" {
 }
 
 test "sealing at a lower count doesn't let a sender reply there" {
-  var sender = west_sender()
+  var sender = new_sender()
   expect sender.reply(request(0), 20) succeeds
-  expect sender.seal("go", 18) == plain_frame("go", 18, 11, 1)
+  expect sender.seal("go", 18) == message(18)
   expect sender.reply(request(0), 19) fails :clock_went_back
 }
 
 test "past the last cycle of the link count, a sender neither seals nor replies" {
-  var sender = west_sender()
+  var sender = new_sender()
   expect sender.reply(request(last_cycle - 1), 5)[..] == reply(last_cycle - 1)
   expect sender.seal("go", 7) fails Refusal.out_of_cycles
   expect sender.trailer("go", last_cycle) fails Refusal.out_of_cycles
   expect sender.reply(request(0), 7) fails :out_of_cycles
   expect sender.link_count(7) == 1 << 32
-  expect sender.seal("go", 6) == plain_frame("go", last_cycle, 11, 1)
+  expect sender.seal("go", 6) == message(last_cycle)
   expect sender.reply(request(0), 6)[..] == reply(last_cycle)
 }
 
 test "a sender says what any other frame is, and is unchanged by it" {
-  var sender = west_sender()
+  var sender = new_sender()
   others: List<(List<u8>, Refusal)> = [
     (copy request(5000)[..7], :too_short),
     (copy request(5000)[..31], :damaged),
@@ -112,20 +106,18 @@ test "a sender doesn't reply on a route whose requests could be another's messag
   rival = Route { sender: 11 ^ 0x4c49_4e4b, receiver: 1 }
   var sender = Sender.new(Plan.new([west, rival]), west)
   expect sender.reply(request(5000), 20) fails refusal and refusal == :stray_message(rival)
-  expect sender.seal("go", 20) == plain_frame("go", 20, 11, 1)
+  expect sender.seal("go", 20) == message(20)
 }
 
-fn restarted(saved: u32) -> Sender { Sender.new(Plan.new([west]), west, :cycle(saved)) }
-
 test "a sender seals nothing up to the saved cycle, and keeps its caller's count" {
-  var sender = restarted(saved: 90)
+  var sender = new_sender(:cycle(90))
   expect sender.seal("stop", 0) fails CycleUsed { cycle: 0, last_cycle: 90 }
   expect sender.trailer("stop", 90) fails CycleUsed { cycle: 90, last_cycle: 90 }
   expect sender.seal("stop", 91) == plain_frame("stop", 91, 11, 1)
 }
 
 test "its first reply takes it past the saved cycle, even if the request is below that" {
-  var sender = restarted(saved: 90)
+  var sender = new_sender(:cycle(90))
   expect sender.seal("stop", 5) fails CycleUsed { .. }
   expect sender.reply(request(40), 5)[..] == reply(91)
   expect sender.seal("stop", 4) fails CycleUsed { cycle: 4, last_cycle: 4 }
@@ -134,7 +126,7 @@ test "its first reply takes it past the saved cycle, even if the request is belo
 }
 
 test "with the last cycle saved, a sender neither seals nor replies" {
-  var sender = restarted(saved: last_cycle)
+  var sender = new_sender(:cycle(last_cycle))
   expect sender.seal("stop", each(0, last_cycle)) fails CycleUsed { .. }
   expect sender.reply(request(0), 0) fails :out_of_cycles
 }

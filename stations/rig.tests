@@ -1,11 +1,8 @@
 // Runs README.md's stations on a simulated line, a cycle at a time.
-import unsent { Plan, Route, Saved, Timing }
+import unsent { Plan, Saved, Timing }
+import ../tests/fixtures { main_line, west }
 import ./site { Site, StoreFailed }
 import ./stations { Cabinet, SignalBox, SteppedBox, Switch }
-
-const west = Route { sender: 11, receiver: 1 }
-
-pub const main_line = Timing { max_age: 4, max_lead: 1, max_silence: 3 }
 
 // What's around one station, and outlasts its restarts.
 pub data FakeSite {

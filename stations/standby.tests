@@ -1,6 +1,7 @@
 // README.md's switch to a standby line and back.
 import unsent { Timing }
-import ./rig { FakeSite, Rig, Setup, Wire, main_line }
+import ../tests/fixtures { main_line }
+import ./rig { FakeSite, Rig, Setup, Wire }
 
 const standby = Timing { max_age: 8, max_lead: 1, max_silence: 6 }
 

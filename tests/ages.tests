@@ -1,17 +1,8 @@
 // What README.md says can make a message look younger than it is.
-import unsent { Plan, Receiver, Route, Saved, Sender, SteppedReceiver, Timing }
-
-const west = Route { sender: 11, receiver: 1 }
-const timing = Timing { max_age: 4, max_lead: 1, max_silence: 3 }
-
-fn new_sender(saved: Saved = :nothing) -> Sender { Sender.new(Plan.new([west]), west, saved) }
-
-fn new_receiver(now: u32, saved: Saved, start_number: u64) -> SteppedReceiver {
-  SteppedReceiver.new(Plan.new([west]), west, timing, now, saved, 100, start_number)
-}
+import ./fixtures { main_line, new_receiver, new_sender, new_stepped, timing }
 
 test "a sender that restarts ahead looks young, until one of its replies is accepted" {
-  var sender = new_sender(), receiver = new_receiver(0, :nothing, 7)
+  var sender = new_sender(), receiver = new_stepped()
   expect receiver.receive(sender.reply(receiver.ask(10), 10), 10) is none
   sender = new_sender()
   held = sender.seal("go", 50)  // The receiver's count is 20.
@@ -24,7 +15,7 @@ test "a sender that restarts ahead looks young, until one of its replies is acce
 }
 
 test "so does one that jumps past its saved cycle, in a reply that's lost" {
-  var sender = new_sender(), receiver = new_receiver(0, :nothing, 7)
+  var sender = new_sender(), receiver = new_stepped()
   expect receiver.receive(sender.reply(receiver.ask(10), 10), 10) is none
   sender = new_sender(:cycle(89))
   expect sender.reply(receiver.ask(20), 0) succeeds
@@ -38,7 +29,7 @@ test "so does one that jumps past its saved cycle, in a reply that's lost" {
 }
 
 test "if it restarts again before that, its last message can be of any age" {
-  var sender = new_sender(), receiver = new_receiver(0, :nothing, 7)
+  var sender = new_sender(), receiver = new_stepped()
   expect receiver.receive(sender.reply(receiver.ask(10), 10), 10) is none
   sender = new_sender(:cycle(10))
   held = sender.seal("go", 5000)  // The receiver's count is 20.
@@ -48,9 +39,9 @@ test "if it restarts again before that, its last message can be of any age" {
 }
 
 test "a sender also looks young if it hears a request from before the receiver's restart" {
-  var sender = new_sender(), receiver = new_receiver(50, :nothing, 7)
+  var sender = new_sender(), receiver = new_stepped(now: 50)
   old_request = receiver.ask(50)
-  receiver = new_receiver(0, :nothing, 8)
+  receiver = new_stepped(start_number: 8)
   expect receiver.receive(sender.reply(receiver.ask(10), 10), 10) is none
   expect sender.reply(old_request, 20) succeeds
   held = sender.seal("go", 20)
@@ -66,13 +57,13 @@ test "with nothing saved, an old sender's message is delivered when both new cou
   var sender = new_sender()
   held = sender.seal("go", 90)
   sender = new_sender()
-  var receiver = new_receiver(0, :cycle(40), 8)
+  var receiver = new_stepped(saved: :cycle(40), start_number: 8)
   expect receiver.receive(sender.reply(receiver.ask(45), 45), 45) is none
   expect receiver.receive(held, 50)?.cycle == 90
 }
 
 test "with nothing saved, it can follow a new one's, unless that waits for max_age cycles" {
-  var sender = new_sender(), receiver = new_receiver(0, :nothing, 7)
+  var sender = new_sender(), receiver = new_stepped()
   expect receiver.receive(sender.reply(receiver.ask(10), 10), 10) is none
   slow_request = receiver.ask(17)
   held = sender.seal("go", 20)
@@ -92,7 +83,7 @@ test "with nothing saved, it can follow a new one's, unless that waits for max_a
 test "an ordinary receiver whose count is set back delivers a held message when it gets there" {
   var sender = new_sender()
   held = sender.seal("go", 90)
-  var receiver = Receiver.new(Plan.new([west]), west, timing, 0, :cycle(40))
+  var receiver = new_receiver(main_line, saved: :cycle(40))
   expect receiver.receive(held, 90).cycle == 90
 }
 
@@ -101,8 +92,8 @@ fn promised_age(max_age: u16) -> u32 { u32(max_age) + 1 }
 
 test "case 6: with cycles that don't begin together, the promised age is the true limit" {
   max_age = u16(each(4, 3))
-  var sender = new_sender(), receiver = new_receiver(0, :nothing, 7)
-  receiver.change_timing(Timing { ..timing, max_age }, 0)
+  var sender = new_sender(), receiver = new_stepped()
+  receiver.change_timing(timing(max_age, 1, 3), 0)
 
   // The cabinet's cycle 5,001 begins during the box's cycle 10.
   reply = sender.reply(receiver.ask(10), 5000)

@@ -1,21 +1,15 @@
 // The kinds of damage that a serial link does, on the payloads that it really carries.
-import unsent { Plan, Receiver, Route, Sender, Timing }
+import unsent { Receiver }
+import ./fixtures { new_receiver, new_sender, timing }
 
-const west = Route { sender: 11, receiver: 1 }
-const east = Route { sender: 12, receiver: 1 }
 const now: u32 = 127
 
 // A fresh frame, and a receiver that's ready to deliver it.
 type Link { receiver: Receiver, intact: List<u8> }
 
 fn Link.carrying(payload: [u8]) -> Link {
-  plan = Plan.new([west, east])
-  var sender = Sender.new(plan, west)
-  timing = Timing { max_age: 3, max_lead: 1, max_silence: 5 }
-  Link {
-    receiver: Receiver.new(plan, west, timing, 0, :nothing),
-    intact: sender.seal(payload, now),
-  }
+  var sender = new_sender()
+  Link { receiver: new_receiver(timing(3, 1, 5)), intact: sender.seal(payload, now) }
 }
 
 // Any other reason would mean that the checks fit some route and cycle, and so that the frame could

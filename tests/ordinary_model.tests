@@ -2,13 +2,7 @@
 // frame and so needs no checks.
 import random
 import unsent { Delivery, Plan, Receiver, Rejection, Route, Saved, Sender, State, Timing }
-
-const routes = [
-  Route { sender: 11, receiver: 1 },
-  Route { sender: 12, receiver: 1 },
-  Route { sender: 11, receiver: 2 },
-  Route { sender: 1, receiver: 11 },
-]
+import ./fixtures { last_cycle, routes, west }
 
 data Sent { route: Route, cycle: u32, payload: List<u8>, frame: List<u8> }
 
@@ -67,7 +61,7 @@ fn run_link(
   plan = Plan.new(routes)
   var rng = random.new(seed), wire = List<Sent>(), outcomes = Set<Text>()
   var senders = routes.map(route => Sender.new(plan, route))
-  var receiver = Receiver.new(plan, routes[0], timing, first_cycle, :nothing)
+  var receiver = Receiver.new(plan, west, timing, first_cycle, :nothing)
   var model = Model { timing, barred: Int(first_cycle) + timing.max_lead }
 
   // The senders' counts run ahead, so that picking a recent frame gives an early or a late one.
@@ -98,7 +92,7 @@ fn run_link(
         :nothing
       }
 
-      receiver = Receiver.new(plan, routes[0], next_timing, started, saved)
+      receiver = Receiver.new(plan, west, next_timing, started, saved)
       barred = Int(started) + next_timing.max_lead
       model = Model { timing: next_timing, barred, saved, accepted: model.accepted }
     }
@@ -151,7 +145,7 @@ test "a receiver agrees with the model" (
   start: u32,
 ) {
   // A run that would pass the last cycle ends on it instead.
-  first_cycle = min(start, 0xffff_ffff - (cycles_per_run - 1))
+  first_cycle = min(start, last_cycle - (cycles_per_run - 1))
   timing = Timing { max_age, max_lead, max_silence }
   saves = each(false, true)
   _ = run_link(seed, timing, first_cycle, cycles_per_run, saves, changes_timing: each(false, true))

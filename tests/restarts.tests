@@ -1,35 +1,22 @@
 // An ordinary receiver across restarts, with a saved cycle and without one.
-import unsent { Plan, Receiver, Rejection, Route, Saved, Timing }
-import ./plain { plain_frame }
-
-const west = Route { sender: 11, receiver: 1 }
-const east = Route { sender: 12, receiver: 1 }
-const last_cycle: u32 = 0xffff_ffff
-
-fn receiver_at(now: u32, max_lead: u16, saved: Saved = :nothing, max_age: u16 = 2) -> Receiver {
-  timing = Timing { max_age, max_lead, max_silence: 3 }
-  Receiver.new(Plan.new([west, east]), west, timing, now, saved)
-}
-
-fn frame(cycle: u32, route: Route = west) -> List<u8> {
-  plain_frame("go", cycle, route.sender, route.receiver)
-}
+import unsent { Receiver, Rejection, Saved }
+import ./fixtures { east, last_cycle, message, new_receiver, timing }
 
 test "a restart with a lower max_lead doesn't let a message in again" {
-  var before = receiver_at(90, max_lead: 5)
-  expect before.receive(frame(105), 100) succeeds
-  var after = receiver_at(101, max_lead: 1, saved: :cycle(105))
-  expect after.receive(frame(105), 104) fails :before_start(105)
-  expect after.receive(frame(105), 105) fails :before_start(105)
+  var before = new_receiver(timing(2, 5, 3), now: 90)
+  expect before.receive(message(105), 100) succeeds
+  var after = new_receiver(timing(2, 1, 3), now: 101, saved: :cycle(105))
+  expect after.receive(message(105), 104) fails :before_start(105)
+  expect after.receive(message(105), 105) fails :before_start(105)
   expect after.state(105) is :restrictive
-  expect after.receive(frame(106), 105).cycle == 106
+  expect after.receive(message(106), 105).cycle == 106
   expect after.deadline == 109
 }
 
 test "a reboot with the count at 0 doesn't let a message in again" {
-  var before = receiver_at(0, max_lead: 1)
-  expect before.receive(frame(1000), 1000) succeeds
-  var after = receiver_at(0, max_lead: 1, saved: :cycle(1000))
+  var before = new_receiver(timing(2, 1, 3), now: 0)
+  expect before.receive(message(1000), 1000) succeeds
+  var after = new_receiver(timing(2, 1, 3), now: 0, saved: :cycle(1000))
   echoes: List<(u32, Rejection)> = [
     (0, :early(1000)),
     (1000, :before_start(1000)),
@@ -37,53 +24,54 @@ test "a reboot with the count at 0 doesn't let a message in again" {
   ]
 
   for (now, expected) in echoes {
-    expect after.receive(frame(1000), now) fails rejection and rejection == expected
+    expect after.receive(message(1000), now) fails rejection and rejection == expected
     expect after.state(now) is :restrictive and after.deadline == 0
   }
 
-  expect after.receive(frame(1003), 1003).cycle == 1003
+  expect after.receive(message(1003), 1003).cycle == 1003
 }
 
 test "before the count reaches the saved cycle, each rejection has its own reason" {
-  var receiver = receiver_at(101, max_lead: 1, saved: :cycle(105))
-  expect receiver.receive(frame(102, east), 102) fails :wrong_sender(route) and route == east
+  var receiver = new_receiver(timing(2, 1, 3), now: 101, saved: :cycle(105))
+  expect receiver.receive(message(102, east), 102) fails :wrong_sender(route) and route == east
   expect receiver.receive([0], 102) fails :too_short
-  expect receiver.receive(frame(103), 102) fails :before_start(103)
-  expect receiver.receive(frame(102), 101) fails :clock_went_back
+  expect receiver.receive(message(103), 102) fails :before_start(103)
+  expect receiver.receive(message(102), 101) fails :clock_went_back
 }
 
 test "a saved cycle that's long past bars as much as nothing saved does" {
-  var receiver = receiver_at(200, max_lead: 2, saved: each(Saved.cycle(50), Saved.nothing))
-  expect receiver.receive(frame(202), 202) fails :before_start(202)
-  expect receiver.receive(frame(203), 202).cycle == 203
+  var receiver =
+    new_receiver(timing(2, 2, 3), now: 200, saved: each(Saved.cycle(50), Saved.nothing))
+  expect receiver.receive(message(202), 202) fails :before_start(202)
+  expect receiver.receive(message(203), 202).cycle == 203
 }
 
 test "a second restart with the same saved cycle bars no more and no less" {
-  var receiver = receiver_at(101, max_lead: 1, saved: :cycle(105))
+  var receiver = new_receiver(timing(2, 1, 3), now: 101, saved: :cycle(105))
   expect receiver.state(101) is :restrictive
-  receiver = receiver_at(102, max_lead: 0, saved: :cycle(105))
-  expect receiver.receive(frame(105), 105) fails :before_start(105)
-  expect receiver.receive(frame(106), 106).cycle == 106
-  expect receiver.receive(frame(106), 106) fails :repeated(106)
+  receiver = new_receiver(timing(2, 0, 3), now: 102, saved: :cycle(105))
+  expect receiver.receive(message(105), 105) fails :before_start(105)
+  expect receiver.receive(message(106), 106).cycle == 106
+  expect receiver.receive(message(106), 106) fails :repeated(106)
 }
 
 test "a cycle that's saved ahead bars those that were never delivered too" {
-  var receiver = receiver_at(1501, max_lead: 1, saved: :cycle(2000))
-  expect receiver.receive(frame(2000), 2000) fails :before_start(2000)
-  expect receiver.receive(frame(2001), 2000).cycle == 2001
-  expect receiver.receive(frame(1999), 2000) fails :before_start(1999)
+  var receiver = new_receiver(timing(2, 1, 3), now: 1501, saved: :cycle(2000))
+  expect receiver.receive(message(2000), 2000) fails :before_start(2000)
+  expect receiver.receive(message(2001), 2000).cycle == 2001
+  expect receiver.receive(message(1999), 2000) fails :before_start(1999)
 }
 
 test "the first cycle and the last ones can be saved" {
-  var first = receiver_at(0, max_lead: 0, saved: :cycle(0))
-  expect first.receive(frame(0), 0) fails :before_start(0)
-  expect first.receive(frame(1), 1).cycle == 1
+  var first = new_receiver(timing(2, 0, 3), now: 0, saved: :cycle(0))
+  expect first.receive(message(0), 0) fails :before_start(0)
+  expect first.receive(message(1), 1).cycle == 1
 
-  var one_left = receiver_at(0, max_lead: 1, saved: :cycle(last_cycle - 1))
-  expect one_left.receive(frame(last_cycle), last_cycle).cycle == last_cycle
+  var one_left = new_receiver(timing(2, 1, 3), now: 0, saved: :cycle(last_cycle - 1))
+  expect one_left.receive(message(last_cycle), last_cycle).cycle == last_cycle
 
-  var none_left = receiver_at(0, max_lead: 1, saved: :cycle(last_cycle))
-  expect none_left.receive(frame(last_cycle), last_cycle) fails :before_start(0xffff_ffff)
+  var none_left = new_receiver(timing(2, 1, 3), now: 0, saved: :cycle(last_cycle))
+  expect none_left.receive(message(last_cycle), last_cycle) fails :before_start(0xffff_ffff)
 }
 
 // It saves as README.md says, and only the receiver is lost in a restart.
@@ -97,16 +85,16 @@ type Station {
 }
 
 fn Station.new(now: u32, max_lead: u16, ahead: u32 = 0) -> Station {
-  Station { now, max_lead, ahead, receiver: receiver_at(0, max_lead, max_age: 9) }
+  Station { now, max_lead, ahead, receiver: new_receiver(timing(9, max_lead, 3)) }
 }
 
 fn Station.restart(edit self, max_lead: u16) {
   @max_lead = max_lead
-  @receiver = receiver_at(@now, max_lead, @saved, max_age: 9)
+  @receiver = new_receiver(timing(9, max_lead, 3), @now, @saved)
 }
 
 fn Station.accepts(edit self, cycle: u32) -> Bool {
-  delivery = @receiver.receive(frame(cycle), @now) catch _ { return false }
+  delivery = @receiver.receive(message(cycle), @now) catch _ { return false }
   is_saved = @saved is :cycle(saved) and delivery.cycle <= saved
   if not is_saved {
     @saved = :cycle(delivery.cycle.saturating_add(@ahead))
@@ -205,11 +193,11 @@ test "saving ahead stops at the last cycle, and doesn't wrap around" {
 }
 
 test "a restart after max_lead was raised lets a message in again, unless it was saved" {
-  var before = receiver_at(90, max_lead: 1)
-  before.change_timing(Timing { ..before.timing, max_lead: 5 }, 100)
-  expect before.receive(frame(105), 100) succeeds
-  var saved = receiver_at(101, max_lead: 1, saved: :cycle(105))
-  expect saved.receive(frame(105), 104) fails :before_start(105)
-  var unsaved = receiver_at(101, max_lead: 1)
-  expect unsaved.receive(frame(105), 104) succeeds
+  var before = new_receiver(timing(2, 1, 3), now: 90)
+  before.change_timing(timing(2, 5, 3), 100)
+  expect before.receive(message(105), 100) succeeds
+  var saved = new_receiver(timing(2, 1, 3), now: 101, saved: :cycle(105))
+  expect saved.receive(message(105), 104) fails :before_start(105)
+  var unsaved = new_receiver(timing(2, 1, 3), now: 101)
+  expect unsaved.receive(message(105), 104) succeeds
 }

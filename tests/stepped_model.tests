@@ -2,11 +2,9 @@
 // The model is told the truth about each frame, so it reads none, and it lists its requests.
 import random
 import unsent {
-  CycleUsed, Delivery, Plan, Refusal, Rejection, Route, Saved, Sender, SteppedReceiver, Timing,
+  CycleUsed, Delivery, Plan, Refusal, Rejection, Saved, Sender, SteppedReceiver, Timing,
 }
-
-const west = Route { sender: 11, receiver: 1 }
-const last_cycle = 0xffff_ffff
+import ./fixtures { last_cycle, main_line, west }
 
 // `id` is unique among all starts, and `at` is the receiver's own count.
 data Request { id: Int, at: Int, count: Int }
@@ -275,10 +273,9 @@ test "both ends agree with the model" (
 }
 
 test "long runs agree too, and reach every way to turn down an intact frame of the route" {
-  timing = Timing { max_age: 4, max_lead: 1, max_silence: 3 }
   var outcomes = Set<Text>(), ages = Set<Int>()
   for seed in u32(0)..24 {
-    var world = World.new(timing, 12, u32([5000, 0, last_cycle - 400][seed % 3]), 100)
+    var world = World.new(main_line, 12, u32([5000, 0, last_cycle - 400][seed % 3]), 100)
     world.run(seed, 600, has_upsets: seed < 9)
     outcomes.add_all(world.outcomes)
     if seed >= 9 { ages.extend(world.ages) }
@@ -289,10 +286,9 @@ test "long runs agree too, and reach every way to turn down an intact frame of t
 }
 
 test "so do long runs in which the timing keeps changing" {
-  timing = Timing { max_age: 4, max_lead: 1, max_silence: 3 }
   var outcomes = Set<Text>()
   for seed in u32(0)..12 {
-    var world = World.new(timing, 12, u32([5000, 0, last_cycle - 400][seed % 3]), 100)
+    var world = World.new(main_line, 12, u32([5000, 0, last_cycle - 400][seed % 3]), 100)
     world.changes_timing = true
     world.run(seed, 600, has_upsets: seed < 9)
     outcomes.add_all(world.outcomes)

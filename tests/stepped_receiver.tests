@@ -1,23 +1,7 @@
 // A stepped receiver and its sender, a call at a time. Times are by the count of the end that acts.
-import ./plain { plain_frame }
-import unsent {
-  NoExchange, NotInPlan, Plan, Receiver, Route, Saved, Sender, SteppedReceiver, Timing,
-}
-
-const west = Route { sender: 11, receiver: 1 }
-const east = Route { sender: 12, receiver: 1 }
-const back = Route { sender: 1, receiver: 11 }
-const timing = Timing { max_age: 4, max_lead: 1, max_silence: 3 }
-const last_cycle: u32 = 0xffff_ffff
-
-fn plan() -> Plan { Plan.new([west, east, back]) }
-
-fn started(
-  saved: Saved = :nothing,
-  start_number: u64 = 7,
-  step_life: u32 = 100,
-) -> SteppedReceiver {
-  SteppedReceiver.new(plan(), west, timing, 0, saved, step_life, start_number)
+import unsent { NoExchange, NotInPlan, Plan, Receiver, Route, Sender, SteppedReceiver }
+import ./fixtures {
+  back_to_west, east, last_cycle, main_line, message, network, new_sender, new_stepped, west,
 }
 
 // The link count that a request or a reply carries.
@@ -27,7 +11,7 @@ type Link { sender: Sender, receiver: SteppedReceiver, first_reply: [u8; 32] }
 
 // Runs case 1, which most of the others follow.
 fn after_first_exchange() -> Link {
-  var sender = Sender.new(plan(), west), receiver = started()
+  var sender = new_sender(), receiver = new_stepped()
   expect receiver.receive(sender.seal("go", 5001), 2) fails :out_of_step(5001)
   first_reply = sender.reply(receiver.ask(10), 5011)
   expect count_in(first_reply) == 5011
@@ -43,7 +27,7 @@ fn after_first_exchange() -> Link {
 
 // Case 2.
 fn Link.reboot_sender(edit self) {
-  @sender = Sender.new(plan(), west)
+  @sender = new_sender()
   expect @receiver.receive(@sender.seal("go", 1), 30) fails :stale(1)
   request = @receiver.ask(30)
   expect count_in(request) == 5031 and count_in(@sender.reply(request, 3)) == 5031
@@ -62,7 +46,7 @@ test "case 2: a request brings a rebooted sender back, even if the reply is lost
 test "case 3: a restarted receiver brings its sender up to the saved cycle" {
   var link = after_first_exchange()
   link.reboot_sender()
-  var receiver = started(:cycle(6000), start_number: 8)
+  var receiver = new_stepped(saved: :cycle(6000), start_number: 8)
   request = receiver.ask(10)
   expect count_in(request) == 6010
   expect receiver.receive(link.first_reply, 11) fails :unasked
@@ -70,11 +54,11 @@ test "case 3: a restarted receiver brings its sender up to the saved cycle" {
   expect count_in(reply) == 6010
   expect receiver.receive(reply, 12) is none and receiver.link_count(12) == 6012
   expect receiver.receive(link.sender.seal("go", 22), 13)?.cycle == 6011
-  expect receiver.receive(plain_frame("go", 5032, 11, 1), 13) fails :stale(5032)
+  expect receiver.receive(message(5032), 13) fails :stale(5032)
 }
 
 test "case 4: a reply to any request is accepted, unless it's late" {
-  var sender = Sender.new(plan(), west), receiver = started()
+  var sender = new_sender(), receiver = new_stepped()
   first = sender.reply(receiver.ask(10), 5011)
   second = sender.reply(receiver.ask(11), 5012)
   _ = sender.reply(receiver.ask(12), 5013)
@@ -114,25 +98,25 @@ test "case 6: a count that goes back ends the step, and its requests" {
 }
 
 test "case 6: a receiver can't ask past the last cycle" {
-  var receiver = started(:cycle(last_cycle))
+  var receiver = new_stepped(saved: :cycle(last_cycle))
   expect count_in(receiver.ask(0)) == last_cycle
   expect receiver.ask(1) fails :out_of_cycles
 }
 
 test "case 7: each end says what a frame is, if it's for another" {
   var link = after_first_exchange()
-  var ordinary = Receiver.new(plan(), back, timing, 0, :nothing)
-  var east_sender = Sender.new(plan(), east), back_sender = Sender.new(plan(), back)
+  var ordinary = Receiver.new(network(), back_to_west, main_line, 0, :nothing)
+  var east_sender = new_sender(route: east), back_sender = new_sender(route: back_to_west)
   request = link.receiver.ask(14)
   expect ordinary.receive(request, 14) fails :stray_request(route) and route == west
   expect east_sender.reply(request, 14) fails :stray_request(route) and route == west
   expect link.receiver.receive(request, 14) fails :stray_request(route) and route == west
 
-  var east_receiver = SteppedReceiver.new(plan(), east, timing, 0, :nothing, 100, 7)
+  var east_receiver = SteppedReceiver.new(network(), east, main_line, 0, :nothing, 100, 7)
   east_reply = east_sender.reply(east_receiver.ask(14), 9000)
   expect link.receiver.receive(east_reply, 14) fails :stray_reply(route) and route == east
   expect link.sender.reply(back_sender.seal("go", 9000), 5015) fails :stray_message(route)
-    and route == back
+    and route == back_to_west
 
   expect ordinary.link_count(0) == 0 and east_sender.link_count(0) == 0
   expect link.sender.link_count(0) == 0 and link.receiver.link_count(0) == 5001
@@ -158,15 +142,25 @@ test "case 7: a flipped bit is damage, and a reply can be a payload" {
 test "a route whose exchange could be confused can only have an ordinary receiver" {
   rival = Route { sender: 11 ^ 0x4c49_4e4b, receiver: 1 }
   crowded = Plan.new([west, east, rival])
-  expect SteppedReceiver.new(crowded, west, timing, 0, :nothing, 100, 7) fails NoExchange(refusal)
+  expect SteppedReceiver.new(crowded, west, main_line, 0, :nothing, 100, 7) fails NoExchange(
+    refusal
+  )
     and "{refusal}"
       == "an exchange on route 11 to 1 could be confused with messages on {rival}: renumber a station"
 
-  expect SteppedReceiver.new(crowded, rival, timing, 0, :nothing, 100, 7) fails NoExchange { .. }
-  expect SteppedReceiver.new(crowded, back, timing, 0, :nothing, 100, 7) fails NotInPlan { .. }
-  expect SteppedReceiver.new(crowded, east, timing, 0, :nothing, 100, 7) succeeds
-  var ordinary = Receiver.new(crowded, west, timing, 0, :nothing)
-  expect ordinary.receive(plain_frame("go", 5, 11, 1), 5).cycle == 5
+  expect SteppedReceiver.new(crowded, rival, main_line, 0, :nothing, 100, 7) fails NoExchange { .. }
+  expect SteppedReceiver.new(
+    crowded,
+    back_to_west,
+    main_line,
+    0,
+    :nothing,
+    100,
+    7,
+  ) fails NotInPlan { .. }
+  expect SteppedReceiver.new(crowded, east, main_line, 0, :nothing, 100, 7) succeeds
+  var ordinary = Receiver.new(crowded, west, main_line, 0, :nothing)
+  expect ordinary.receive(message(5), 5).cycle == 5
 }
 
 test "a request made again in the same cycle, after the count went back, is told from the first" {
@@ -196,14 +190,14 @@ test "only the first reply bars cycles, and an older one doesn't shorten the ste
 }
 
 test "max_lead bars nothing in a stepped receiver" {
-  var sender = Sender.new(plan(), west), receiver = started()
+  var sender = new_sender(), receiver = new_stepped()
   expect receiver.receive(sender.reply(receiver.ask(0), 0), 0) is none
   expect receiver.receive(sender.seal("go", 0), 0) fails :before_start(0)
   expect receiver.receive(sender.seal("go", 1), 0)?.cycle == 1
 }
 
 test "a reply that outlasts the step life moves the count, but isn't a step" {
-  var sender = Sender.new(plan(), west), receiver = started(step_life: 1)
+  var sender = new_sender(), receiver = new_stepped(step_life: 1)
   expect receiver.receive(sender.reply(receiver.ask(10), 5011), 12) is none
   expect receiver.link_count(12) == 5013 and receiver.last_in_step == 11
   expect receiver.receive(sender.seal("go", 5012), 12) fails :out_of_step(5012)
@@ -211,33 +205,33 @@ test "a reply that outlasts the step life moves the count, but isn't a step" {
 
 test "a start number that's used twice doesn't let a message in again" {
   var link = after_first_exchange()
-  var receiver = started(:cycle(5012), start_number: 7)
+  var receiver = new_stepped(saved: :cycle(5012), start_number: 7)
   _ = receiver.ask(10)
   expect receiver.receive(link.first_reply, 12) fails :unasked
-  expect receiver.receive(plain_frame("go", 5012, 11, 1), 12) fails :out_of_step(5012)
+  expect receiver.receive(message(5012), 12) fails :out_of_step(5012)
 }
 
 test "nor does it let in a reply to a request that's still to come" {
   var link = after_first_exchange()
-  var receiver = started(start_number: 7)
+  var receiver = new_stepped(start_number: 7)
   now = u32(each(9, 10))
   if now == 9 { _ = receiver.ask(9) }
   expect receiver.receive(link.first_reply, now) fails :unasked
 }
 
 test "a reply can take the link count past the last cycle, which is still delivered" {
-  var sender = Sender.new(plan(), west), receiver = started(step_life: last_cycle)
+  var sender = new_sender(), receiver = new_stepped(step_life: last_cycle)
   expect receiver.receive(sender.reply(receiver.ask(10), last_cycle - 1), 13) is none
   expect receiver.link_count(13) == Int(last_cycle) + 2
   expect receiver.last_in_step == Int(last_cycle) + 10
   expect receiver.ask(13) fails :out_of_cycles
-  expect receiver.receive(plain_frame("go", 1, 11, 1), 13) fails :stale(1)
+  expect receiver.receive(message(1), 13) fails :stale(1)
   expect receiver.receive(sender.seal("go", last_cycle), 13)?.cycle == last_cycle
 }
 
 test "case 8: nothing is lost over 100,000 cycles, though the sender's count drifts" {
   drift = each(1, -1)
-  var sender = Sender.new(plan(), west), receiver = started()
+  var sender = new_sender(), receiver = new_stepped()
   var to_sender = List<List<u8>>(), to_receiver = List<(List<u8>, Int)>()
   var previous = u32(0), first_count: u32? = none, delivered = 0
   for now in u32(0)..100_000 {
@@ -272,7 +266,7 @@ test "case 8: nothing is lost over 100,000 cycles, though the sender's count dri
 
 test "a request's trip and a message's trip share max_age, and the reply's doesn't count" {
   trip = u32(each(0..=4))
-  var sender = Sender.new(plan(), west), receiver = started()
+  var sender = new_sender(), receiver = new_stepped()
   expect receiver.receive(sender.reply(receiver.ask(10), 5010 + trip), 14) is none
   expect receiver.receive(sender.seal("go", 5020), 24 - trip)?.cycle == 5020
   expect receiver.receive(sender.seal("go", 5030), 35 - trip) fails :stale(5030)
