@@ -76,7 +76,7 @@ test "flipping one, two or three bits never gives the twin's signature" {
   }
 }
 
-test "nor does any damage within 26 bits in a row" {
+test "damage within 26 bits in a row never gives the twin's signature" {
   changes = signature_changes(contents_size)
   for start in 0..=changes.size - 26 {
     expect never_cancel(changes[start..start + 26] + [twin_bits])

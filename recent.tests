@@ -17,7 +17,9 @@ test "a cycle isn't taken for the one that had its place in the ring" {
   expect recent.has(lap + 6) and not recent.has(lap + 5) and not recent.has(6)
 }
 
-test "it agrees with a set of every cycle, over several laps of the ring" (gaps: List<u16>) {
+test "the recent cycles agree with a set of every cycle, over several laps of the ring" (
+  gaps: List<u16>,
+) {
   var recent = Recent.new(), added = Set<u32>(), newest = u32(0)
   for gap in gaps {
     newest += u32(gap) + 1

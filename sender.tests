@@ -116,7 +116,7 @@ test "a sender seals nothing up to the saved cycle, and keeps its caller's count
   expect sender.seal("stop", 91) == plain_frame("stop", 91, 11, 1)
 }
 
-test "its first reply takes it past the saved cycle, even if the request is below that" {
+test "a sender's first reply takes it past the saved cycle, even if the request is below that" {
   var sender = new_sender(:cycle(90))
   expect sender.seal("stop", 5) fails CycleUsed { .. }
   expect sender.reply(request(40), 5)[..] == reply(91)

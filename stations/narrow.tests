@@ -17,18 +17,18 @@ fn expect_to_come_back(edit rig: Rig, last_lost: Int) {
   expect rig.run_to(5000).size == 0
 }
 
-test "case 4: a line of 30 bytes a cycle comes back after an outage" {
+test "a line of 30 bytes a cycle comes back after an outage" {
   var rig = on_line(speed: 30, buffer_size: 256, command_size: 2)
   expect_to_come_back(edit rig, last_lost: each(1009, 1199))
 }
 
-test "case 5: one of 24 bytes a cycle comes up" {
+test "a line of 24 bytes a cycle comes up" {
   var rig = on_line(speed: 24, buffer_size: 256, command_size: 2)
   _ = rig.run(20)
   expect rig.run_to(5000).size == 0
 }
 
-test "case 5: one of 96 bytes a cycle comes back, with commands of 64 bytes" {
+test "a line of 96 bytes a cycle comes back after an outage, with commands of 64 bytes" {
   var rig = on_line(speed: 96, buffer_size: 1024, command_size: 64)
   expect_to_come_back(edit rig, last_lost: 1049)
 }
@@ -71,7 +71,7 @@ test "a line that's fast enough is live within 20 cycles of the start, and of an
   }
 }
 
-test "so is the slowest, whenever the outage ends" {
+test "the slowest line that's fast enough is live within 20 cycles, whenever an outage ends" {
   command_size = each(0, 2, 64)
   var rig = on_line(least_speed(command_size), least_buffer(command_size), command_size)
   suffer(edit rig, Outage { after: 30, length: u8(each(1..130)), direction: each(Direction.all) })

@@ -1,7 +1,7 @@
 // README.md's stations, through restarts of either end.
 import ./rig { FakeSite, Kind, Rig, Setup }
 
-test "the loops bring the link up within ten cycles of any reboot, and keep it up" {
+test "the stations bring the link up within ten cycles of any reboot, and keep it up" {
   var rig = Rig.new(Setup { cabinet_site: FakeSite { now: u32(each(0, 5000)) }, is_shared: true })
   for time in 0..1204 {
     // The cabinet reboots, then the box, and then both.
@@ -12,7 +12,7 @@ test "the loops bring the link up within ten cycles of any reboot, and keep it u
   }
 }
 
-test "so they do whenever each end reboots, even if the other has only just done so" {
+test "the link is up within ten cycles of a reboot, even if the other end has only just had one" {
   var rig = Rig.new()
   _ = rig.run(each(100..125))
   is_box_first = each(true, false)
@@ -38,7 +38,7 @@ fn expect_stop_to_stay(edit rig: Rig, held: [u8], wait: Int) {
   expect not acted_on[try acted_on.find("stop")..].has("go")
 }
 
-test "case 2: a held message doesn't follow a newer one after both ends restart" {
+test "a held message doesn't follow a newer one after both ends restart" {
   cabinet_site = FakeSite { now: 0, ahead: u32(each(0, 1000)) }
   var rig = Rig.new(Setup { box_site: FakeSite { now: 0, ahead: 0 }, cabinet_site })
   _ = rig.run_to(41)
@@ -55,7 +55,7 @@ test "case 2: a held message doesn't follow a newer one after both ends restart"
   expect not rig.world.box_site.acted_on.has("go")
 }
 
-test "case 3: nor after just the cabinet restarts" {
+test "a held message doesn't follow a newer one after just the cabinet restarts" {
   var rig = Rig.new(Setup { cabinet_site: FakeSite { now: 5000, ahead: u32(each(0, 1000)) } })
   for lost in 88..=89 {
     _ = rig.run_to(lost)

@@ -9,7 +9,7 @@ fn started(kind: Kind, ahead: u32) -> Rig {
   Rig.new(Setup { ..setup, timing, cabinet_site: FakeSite { now: 0 } })
 }
 
-test "case 1: a box has fallen back for as long as it can't save" {
+test "a box has fallen back for as long as it can't save" {
   var rig = started(each(Kind.all), ahead: 0)
   _ = rig.run_to(39)
   expect rig.world.box_site.signal == "go"

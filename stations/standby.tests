@@ -56,7 +56,7 @@ fn switch_back(edit rig: Rig) {
   rig.to_main_line()
 }
 
-test "case 7: the switch back keeps the link live, from four or six cycles each way" {
+test "the switch back keeps the link live, from four or six cycles each way" {
   trip = each(4, 6)
   timing = Timing { max_age: u16(2 * trip + 2), max_lead: 1, max_silence: u32(2 * trip - 1) }
   to_box = Wire { trip, reverses: each(false, true) }
@@ -69,7 +69,7 @@ test "case 7: the switch back keeps the link live, from four or six cycles each 
   expect rig.run(51) == []
 }
 
-test "case 8: it works in the last 100 cycles of the box's count" {
+test "the switch back works in the last 100 cycles of the box's count" {
   wire = Wire { trip: 3 }
   box_site = FakeSite { now: 4_294_967_000 }
   var rig = Rig.new(Setup { timing: standby, box_site, to_box: wire, to_cabinet: wire })
@@ -109,7 +109,7 @@ test "the link stays live through any switches, with any standby line that fits 
   expect rig.run(100) == []
 }
 
-test "so it does if the main line is narrow, or the standby line's frames are lost" {
+test "the switch back keeps the link live if the main line is narrow, or standby frames are lost" {
   trip = each(3, 6, 30)
   timing = Timing { max_age: u16(2 * trip + 2), max_lead: 1, max_silence: u32(2 * trip - 1) }
   var rig = Rig.new(Setup { timing, to_box: Wire { trip }, to_cabinet: Wire { trip } })

@@ -14,7 +14,7 @@ test "a sender that restarts ahead looks young, until one of its replies is acce
   }
 }
 
-test "so does one that jumps past its saved cycle, in a reply that's lost" {
+test "a sender looks young if it jumps past its saved cycle, in a reply that's lost" {
   var sender = new_sender(), receiver = new_stepped()
   expect receiver.receive(sender.reply(receiver.ask(10), 10), 10) is none
   sender = new_sender(:cycle(89))
@@ -28,7 +28,7 @@ test "so does one that jumps past its saved cycle, in a reply that's lost" {
   }
 }
 
-test "if it restarts again before that, its last message can be of any age" {
+test "if a sender restarts twice between exchanges, its last message can be of any age" {
   var sender = new_sender(), receiver = new_stepped()
   expect receiver.receive(sender.reply(receiver.ask(10), 10), 10) is none
   sender = new_sender(:cycle(10))
@@ -38,7 +38,7 @@ test "if it restarts again before that, its last message can be of any age" {
   expect receiver.receive(held, 3000)?.cycle == 5000
 }
 
-test "a sender also looks young if it hears a request from before the receiver's restart" {
+test "a sender looks young if it hears a request from before the receiver's restart" {
   var sender = new_sender(), receiver = new_stepped(now: 50)
   old_request = receiver.ask(50)
   receiver = new_stepped(start_number: 8)
@@ -62,7 +62,7 @@ test "with nothing saved, an old sender's message is delivered when both new cou
   expect receiver.receive(held, 50)?.cycle == 90
 }
 
-test "with nothing saved, it can follow a new one's, unless that waits for max_age cycles" {
+test "with nothing saved, an old sender's message can follow a new one's, for max_age cycles" {
   var sender = new_sender(), receiver = new_stepped()
   expect receiver.receive(sender.reply(receiver.ask(10), 10), 10) is none
   slow_request = receiver.ask(17)
@@ -90,7 +90,7 @@ test "an ordinary receiver whose count is set back delivers a held message when 
 // The most cycles after its sealing that NOTES.md says a message can be delivered.
 fn promised_age(max_age: u16) -> u32 { u32(max_age) + 1 }
 
-test "case 6: with cycles that don't begin together, the promised age is the true limit" {
+test "with cycles that don't begin together, the promised age is the true limit" {
   max_age = u16(each(4, 3))
   var sender = new_sender(), receiver = new_stepped()
   receiver.change_timing(timing(max_age, 1, 3), 0)

@@ -42,3 +42,6 @@ pub fn new_stepped(
 pub fn message(cycle: u32, route: Route = west) -> List<u8> {
   plain_frame("go", cycle, route.sender, route.receiver)
 }
+
+// A rejection's or a refusal's text without its numbers, which stands for any of its kind.
+pub fn kind_of(text: Str) -> Text { text.bytes.filter(byte => not byte.is_digit()).utf8_lossy() }

@@ -2,7 +2,7 @@
 // frame and so needs no checks.
 import random
 import unsent { Delivery, Plan, Receiver, Rejection, Route, Saved, Sender, State, Timing }
-import ./fixtures { last_cycle, routes, west }
+import ./fixtures { east, kind_of, last_cycle, routes, west, west_to_yard }
 
 data Sent { route: Route, cycle: u32, payload: List<u8>, frame: List<u8> }
 
@@ -46,8 +46,6 @@ fn damage(frame: [u8], edit rng: random.Rng) -> List<u8> {
 
   damaged
 }
-
-fn without_digits(text: Str) -> Text { text.bytes.filter(byte => not byte.is_digit()).utf8_lossy() }
 
 // Returns the kinds of state and of rejection that it saw.
 fn run_link(
@@ -116,7 +114,7 @@ fn run_link(
         expect receiver.receive(damage(sent.frame, edit rng), now) fails :damaged
       } else if model.rejection(sent, now) is some(expected) {
         expect receiver.receive(sent.frame, now) fails rejection and rejection == expected
-        outcomes.add(without_digits("{expected}"))
+        outcomes.add(kind_of("{expected}"))
       } else {
         expect receiver.receive(sent.frame, now)
           == Delivery { cycle: sent.cycle, payload: sent.payload }
@@ -137,7 +135,7 @@ type Few = u16 where it <= 9
 
 const cycles_per_run = 60
 
-test "a receiver agrees with the model" (
+test "an ordinary receiver agrees with the model" (
   seed: u32,
   max_age: Few,
   max_lead: Few,
@@ -151,7 +149,7 @@ test "a receiver agrees with the model" (
   _ = run_link(seed, timing, first_cycle, cycles_per_run, saves, changes_timing: each(false, true))
 }
 
-test "long runs agree too, and reach both states and every way to reject an intact frame" {
+test "long runs agree with the model, and reach both states and every reason to reject a message" {
   timing = Timing { max_age: 3, max_lead: 1, max_silence: 4 }
   saves = each(false, true)
   changes_timing = each(false, true)
@@ -160,5 +158,16 @@ test "long runs agree too, and reach both states and every way to reject an inta
     outcomes.add_all(run_link(seed, timing, 0xffff - 200, 400, saves, changes_timing))
   }
 
-  expect outcomes.size == 2 + 7
+  rejections: List<Rejection> = [
+    :wrong_sender(east),
+    :wrong_receiver(west_to_yard),
+    :stale(0),
+    :early(0),
+    :before_start(0),
+    :repeated(0),
+    :out_of_order(0),
+  ]
+
+  reasons = rejections.map(rejection => kind_of("{rejection}"))
+  expect outcomes == Set.of(reasons + ["live", "restrictive"])
 }

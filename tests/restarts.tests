@@ -145,7 +145,10 @@ test "no mix of crashes and changes of max_lead lets a message in again" (
   expect station.accepts(station.now)
 }
 
-test "nor does a count that's set back" (ahead: Ahead, starts: List<(u8, Lead)>) {
+test "no restart with the count set back lets a message in again" (
+  ahead: Ahead,
+  starts: List<(u8, Lead)>,
+) {
   var station = Station.new(now: 0, max_lead: 0, ahead: ahead), newest = u32(0)
   for (now, max_lead) in starts {
     station.now = now

@@ -4,7 +4,7 @@ import random
 import unsent {
   CycleUsed, Delivery, Plan, Refusal, Rejection, Saved, Sender, SteppedReceiver, Timing,
 }
-import ./fixtures { last_cycle, main_line, west }
+import ./fixtures { kind_of, last_cycle, main_line, west }
 
 // `id` is unique among all starts, and `at` is the receiver's own count.
 data Request { id: Int, at: Int, count: Int }
@@ -87,7 +87,7 @@ type World {
   ages: List<Int> = [],
   // How many of them were older than the max_age in use.
   overaged: Int = 0,
-  outcomes: Set<Text> = Set(),
+  reasons: Set<Text> = Set(),
 }
 
 fn World.new(timing: Timing, step_life: u32, sender_now: u32, receiver_now: u32) -> World {
@@ -99,10 +99,6 @@ fn World.new(timing: Timing, step_life: u32, sender_now: u32, receiver_now: u32)
     receiver: SteppedReceiver.new(plan, west, timing, receiver_now, :nothing, step_life, 0),
     receiver_model: ReceiverModel { timing, step_life, highest: receiver_now, shift: 0 },
   }
-}
-
-fn World.note(edit self, outcome: Str) {
-  @outcomes.add(outcome.bytes.filter(byte => not byte.is_digit()).utf8_lossy())
 }
 
 fn World.seal(edit self) {
@@ -153,14 +149,14 @@ fn World.hand_to_sender(edit self, sent: Sent) {
   }
 
   expect @sender.reply(sent.frame, now) fails given and given == refusal
-  @note("sender: {refusal}")
+  @reasons.add(kind_of("sender: {refusal}"))
 }
 
 fn World.hand_to_receiver(edit self, sent: Sent) {
   now = @receiver_now
   if @receiver_model.rejects(sent.truth, now) is some(rejection) {
     expect @receiver.receive(sent.frame, now) fails given and given == rejection
-    @note("{rejection}")
+    @reasons.add(kind_of("{rejection}"))
   } else if sent.truth is :message(message) {
     expect @receiver.receive(sent.frame, now) == Delivery { cycle: message.cycle, payload: "go" }
     @acted_on.push(message.cycle)
@@ -258,7 +254,7 @@ fn World.run(edit self, seed: u32, cycles: Size, has_upsets: Bool) {
 
 type Few = u16 where it <= 9
 
-test "both ends agree with the model" (
+test "a sender and a stepped receiver agree with the model" (
   seed: u32,
   max_age: Few,
   max_lead: Few,
@@ -272,27 +268,54 @@ test "both ends agree with the model" (
   world.run(seed, 60, has_upsets: each(false, true))
 }
 
-test "long runs agree too, and reach every way to turn down an intact frame of the route" {
-  var outcomes = Set<Text>(), ages = Set<Int>()
+// Every reason for which either end can turn down an intact frame of its route.
+fn every_reason() -> Set<Text> {
+  rejections: List<Rejection> = [
+    :clock_went_back,
+    :stray_request(west),
+    :unasked,
+    :late,
+    :out_of_step(0),
+    :stale(0),
+    :early(0),
+    :before_start(0),
+    :repeated(0),
+    :out_of_order(0),
+  ]
+
+  refusals: List<Refusal> = [
+    :clock_went_back,
+    :out_of_cycles,
+    :stray_message(west),
+    :stray_reply(west),
+  ]
+  Set.of(
+    rejections.map(rejection => kind_of("{rejection}"))
+      + refusals.map(refusal => kind_of("sender: {refusal}"))
+  )
+}
+
+test "long exchanges agree with the model, and reach every reason to turn down an intact frame" {
+  var reasons = Set<Text>(), ages = Set<Int>()
   for seed in u32(0)..24 {
     var world = World.new(main_line, 12, u32([5000, 0, last_cycle - 400][seed % 3]), 100)
     world.run(seed, 600, has_upsets: seed < 9)
-    outcomes.add_all(world.outcomes)
+    reasons.add_all(world.reasons)
     if seed >= 9 { ages.extend(world.ages) }
   }
 
-  expect outcomes.size == 10 + 4
+  expect reasons == every_reason()
   expect ages.keys().sorted() == [0, 1, 2, 3, 4]
 }
 
-test "so do long runs in which the timing keeps changing" {
-  var outcomes = Set<Text>()
+test "long exchanges agree with the model while the timing keeps changing, and reach every reason" {
+  var reasons = Set<Text>()
   for seed in u32(0)..12 {
     var world = World.new(main_line, 12, u32([5000, 0, last_cycle - 400][seed % 3]), 100)
     world.changes_timing = true
     world.run(seed, 600, has_upsets: seed < 9)
-    outcomes.add_all(world.outcomes)
+    reasons.add_all(world.reasons)
   }
 
-  expect outcomes.size == 10 + 4
+  expect reasons == every_reason()
 }

@@ -9,7 +9,7 @@ fn count_in(frame: [u8]) -> u32 { frame.load_le32(20) }
 
 type Link { sender: Sender, receiver: SteppedReceiver, first_reply: [u8; 32] }
 
-// Runs case 1, which most of the others follow.
+// The sender's count is 5,000 ahead. It replies to the request of 10, and "go" is delivered at 13.
 fn after_first_exchange() -> Link {
   var sender = new_sender(), receiver = new_stepped()
   expect receiver.receive(sender.seal("go", 5001), 2) fails :out_of_step(5001)
@@ -25,7 +25,7 @@ fn after_first_exchange() -> Link {
   Link { sender, receiver, first_reply }
 }
 
-// Case 2.
+// The sender starts again with nothing saved. The request of 30 brings it back, with no reply.
 fn Link.reboot_sender(edit self) {
   @sender = new_sender()
   expect @receiver.receive(@sender.seal("go", 1), 30) fails :stale(1)
@@ -34,16 +34,14 @@ fn Link.reboot_sender(edit self) {
   expect @receiver.receive(@sender.seal("go", 4), 33)?.cycle == 5032
 }
 
-test "case 1: one exchange brings a receiver up to its sender's count" {
-  _ = after_first_exchange()
-}
+test "one exchange brings a receiver up to its sender's count" { _ = after_first_exchange() }
 
-test "case 2: a request brings a rebooted sender back, even if the reply is lost" {
+test "a request brings a rebooted sender back, even if the reply is lost" {
   var link = after_first_exchange()
   link.reboot_sender()
 }
 
-test "case 3: a restarted receiver brings its sender up to the saved cycle" {
+test "a restarted receiver brings its sender up to the saved cycle" {
   var link = after_first_exchange()
   link.reboot_sender()
   var receiver = new_stepped(saved: :cycle(6000), start_number: 8)
@@ -57,7 +55,7 @@ test "case 3: a restarted receiver brings its sender up to the saved cycle" {
   expect receiver.receive(message(5032), 13) fails :stale(5032)
 }
 
-test "case 4: a reply to any request is accepted, unless it's late" {
+test "a reply to any request is accepted, unless it's late" {
   var sender = new_sender(), receiver = new_stepped()
   first = sender.reply(receiver.ask(10), 5011)
   second = sender.reply(receiver.ask(11), 5012)
@@ -72,7 +70,7 @@ test "case 4: a reply to any request is accepted, unless it's late" {
   }
 }
 
-test "case 5: the step runs out, and neither that nor a reply moves the deadline" {
+test "the step runs out, and neither that nor a reply moves the deadline" {
   var link = after_first_exchange()
   expect link.receiver.receive(link.sender.seal("go", 5109), 110)?.cycle == 5109
   expect link.receiver.deadline() == 114
@@ -85,7 +83,7 @@ test "case 5: the step runs out, and neither that nor a reply moves the deadline
   expect link.receiver.state(113) is :live and link.receiver.state(114) is :restrictive
 }
 
-test "case 6: a count that goes back ends the step, and its requests" {
+test "a count that goes back ends a receiver's step, and its requests" {
   var link = after_first_exchange()
   reply = link.sender.reply(link.receiver.ask(20), 5021)
   expect link.receiver.ask(19) fails :clock_went_back
@@ -97,13 +95,13 @@ test "case 6: a count that goes back ends the step, and its requests" {
   expect link.receiver.receive(link.sender.seal("go", 5024), 25)?.cycle == 5024
 }
 
-test "case 6: a receiver can't ask past the last cycle" {
+test "a receiver can't ask past the last cycle" {
   var receiver = new_stepped(saved: :cycle(last_cycle))
   expect count_in(receiver.ask(0)) == last_cycle
   expect receiver.ask(1) fails :out_of_cycles
 }
 
-test "case 7: each end says what a frame is, if it's for another" {
+test "each end says what a frame is, if it's for another" {
   var link = after_first_exchange()
   var ordinary = Receiver.new(network(), back_to_west, main_line, 0, :nothing)
   var east_sender = new_sender(route: east), back_sender = new_sender(route: back_to_west)
@@ -122,7 +120,7 @@ test "case 7: each end says what a frame is, if it's for another" {
   expect link.sender.link_count(0) == 0 and link.receiver.link_count(0) == 5001
 }
 
-test "case 7: a flipped bit is damage, and a reply can be a payload" {
+test "a flipped bit is damage, and a reply can be a payload" {
   var link = after_first_exchange()
   request = link.receiver.ask(14)
   reply = link.sender.reply(request, 5015)
@@ -211,7 +209,7 @@ test "a start number that's used twice doesn't let a message in again" {
   expect receiver.receive(message(5012), 12) fails :out_of_step(5012)
 }
 
-test "nor does it let in a reply to a request that's still to come" {
+test "a start number that's used twice doesn't let in a reply to a request that's still to come" {
   var link = after_first_exchange()
   var receiver = new_stepped(start_number: 7)
   now = u32(each(9, 10))
@@ -229,7 +227,7 @@ test "a reply can take the link count past the last cycle, which is still delive
   expect receiver.receive(sender.seal("go", last_cycle), 13)?.cycle == last_cycle
 }
 
-test "case 8: nothing is lost over 100,000 cycles, though the sender's count drifts" {
+test "nothing is lost over 100,000 cycles, though the sender's count drifts" {
   drift = each(1, -1)
   var sender = new_sender(), receiver = new_stepped()
   var to_sender = List<List<u8>>(), to_receiver = List<(List<u8>, Int)>()

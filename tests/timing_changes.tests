@@ -1,7 +1,7 @@
 // Changing either kind of receiver's timing while it runs.
 import ./fixtures { message, new_receiver, new_sender, new_stepped, timing }
 
-test "case 1: a message that was stale is delivered once max_age is raised" {
+test "a message that was stale is delivered once max_age is raised" {
   var receiver = new_receiver(timing(2, 0, 3))
   expect receiver.receive(message(10), 14) fails :stale(10)
   receiver.change_timing(timing(6, 0, 3), 14)
@@ -11,7 +11,7 @@ test "case 1: a message that was stale is delivered once max_age is raised" {
   expect receiver.deadline == 18
 }
 
-test "case 2: a message that was early is delivered once max_lead is raised" {
+test "a message that was early is delivered once max_lead is raised" {
   var receiver = new_receiver(timing(2, 0, 3))
   expect receiver.receive(message(22), 20) fails :early(22)
   receiver.change_timing(timing(2, 2, 3), 20)
@@ -19,7 +19,7 @@ test "case 2: a message that was early is delivered once max_lead is raised" {
   expect receiver.receive(message(22), 20).cycle == 22
 }
 
-test "case 3: a lower max_age applies to messages that were sealed before it" {
+test "a lower max_age applies to messages that were sealed before it" {
   var receiver = new_receiver(timing(6, 0, 3))
   expect receiver.receive(message(10), 10).cycle == 10
   receiver.change_timing(timing(1, 0, 3), 13)
@@ -27,7 +27,7 @@ test "case 3: a lower max_age applies to messages that were sealed before it" {
   expect receiver.receive(message(12), 13).cycle == 12
 }
 
-test "case 4: a longer max_silence postpones the deadline of the command in force" {
+test "a longer max_silence postpones the deadline of the command in force" {
   var receiver = new_receiver(timing(2, 0, 3))
   expect receiver.receive(message(10), 10).cycle == 10
   expect receiver.deadline == 14
@@ -37,7 +37,7 @@ test "case 4: a longer max_silence postpones the deadline of the command in forc
   expect receiver.state(19) is :restrictive
 }
 
-test "case 5: a shorter max_silence brings the deadline forward, even into the past" {
+test "a shorter max_silence brings the deadline forward, even into the past" {
   var receiver = new_receiver(timing(2, 0, 10))
   expect receiver.receive(message(10), 10).cycle == 10
   expect receiver.deadline == 21
@@ -49,7 +49,7 @@ test "case 5: a shorter max_silence brings the deadline forward, even into the p
   expect receiver.deadline == 17
 }
 
-test "case 6: a change at a count that has gone back is refused" {
+test "a change of timing at a count that has gone back is refused" {
   var receiver = new_receiver(timing(2, 0, 3))
   expect receiver.state(20) is :restrictive
   expect receiver.change_timing(timing(6, 0, 3), 19) fails :clock_went_back
@@ -57,7 +57,7 @@ test "case 6: a change at a count that has gone back is refused" {
   expect receiver.receive(message(17), 20) fails :stale(17)
 }
 
-test "case 7: a reply that was late is accepted once max_age is raised, and the step is kept" {
+test "a reply that was late is accepted once max_age is raised, and the step is kept" {
   var sender = new_sender(), receiver = new_stepped()
   reply = sender.reply(receiver.ask(10), 5013)
   expect receiver.receive(reply, 16) fails :late
@@ -72,7 +72,7 @@ test "case 7: a reply that was late is accepted once max_age is raised, and the 
   expect receiver.receive(sender.seal("go", 5015), 18) fails :stale(5015)
 }
 
-test "case 8: the loosest timing of all" {
+test "the loosest timing of all has the widest window, and a deadline that doesn't wrap" {
   var receiver = new_receiver(timing(2, 0, 3))
   expect receiver.receive(message(10), 10).cycle == 10
   receiver.change_timing(timing(65_535, 65_535, 4_294_967_295), 11)
@@ -94,7 +94,7 @@ test "a longer max_silence doesn't revive a command, even if nobody saw it end" 
   expect receiver.deadline == 24
 }
 
-test "nor one that a shorter max_silence ended in the same cycle" {
+test "a longer max_silence doesn't revive a command that a shorter one ended in the same cycle" {
   var receiver = new_receiver(timing(2, 0, 3))
   expect receiver.receive(message(10), 10) succeeds
   receiver.change_timing(timing(2, 0, 1), 12)
@@ -102,13 +102,13 @@ test "nor one that a shorter max_silence ended in the same cycle" {
   expect receiver.deadline == 12 and receiver.state(12) is :restrictive
 }
 
-test "nor does it make a new receiver live" {
+test "a longer max_silence doesn't make a new receiver live" {
   var receiver = new_receiver(timing(2, 0, 3))
   receiver.change_timing(timing(2, 0, 100), 0)
   expect receiver.deadline == 0 and receiver.state(0) is :restrictive
 }
 
-test "a change records the count, and a refused one ends the command for good" {
+test "a change of timing records the count, and a refused one ends the command for good" {
   var receiver = new_receiver(timing(2, 0, 3))
   expect receiver.receive(message(10), 10) succeeds
   receiver.change_timing(timing(2, 0, 5), 12)
@@ -117,7 +117,7 @@ test "a change records the count, and a refused one ends the command for good" {
   expect receiver.deadline == 0 and receiver.state(12) is :restrictive
 }
 
-test "a change bars no more cycles, and no fewer" {
+test "a change of timing bars no more cycles, and no fewer" {
   var receiver = new_receiver(timing(2, 5, 3))
   receiver.change_timing(timing(9, each(0, 20), 3), 5)
   expect receiver.receive(message(5), 6) fails :before_start(5)
