@@ -1,5 +1,5 @@
 import codec
-import ./tests/fixtures { east, last_cycle, message, new_sender, west }
+import ./tests/fixtures { east, last_cycle, message, new_sender, new_stepped, west }
 import ./tests/plain { plain_frame, plain_reply, plain_request }
 
 test "a frame is the payload and the two CRCs" (route: Route, payload: List<u8>, cycle: u32) {
@@ -129,4 +129,12 @@ test "with the last cycle saved, a sender neither seals nor replies" {
   var sender = new_sender(:cycle(last_cycle))
   expect sender.seal("stop", each(0, last_cycle)) fails CycleUsed { .. }
   expect sender.reply(request(0), 0) fails :out_of_cycles
+}
+
+test "with one cycle left after the saved one, a sender replies and seals in just that cycle" {
+  var sender = new_sender(:cycle(last_cycle - 1)), receiver = new_stepped()
+  expect sender.seal("go", 5) fails CycleUsed { cycle: 5, last_cycle: 4_294_967_294 }
+  expect sender.reply(receiver.ask(0), 5)[..] == plain_reply((11, 1), 7, 0, 0, last_cycle)
+  expect sender.seal("go", 5) == message(last_cycle)
+  expect sender.seal("go", 6) fails Refusal.out_of_cycles
 }

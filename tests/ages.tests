@@ -1,4 +1,4 @@
-// What README.md says can make a message look younger than it is.
+// What can make a message look younger or older than it is.
 import ./fixtures { main_line, new_receiver, new_sender, new_stepped, timing }
 
 test "a sender that restarts ahead looks young, until one of its replies is accepted" {
@@ -105,5 +105,42 @@ test "with cycles that don't begin together, the promised age is the true limit"
     expect receiver.receive(frame, last_chance)?.cycle == 5001
   } else {
     expect receiver.receive(frame, last_chance + 1) fails :stale(5001)
+  }
+}
+
+test "a start number that's used twice lets in a message of any age" {
+  var sender = new_sender(), receiver = new_stepped(saved: :cycle(40), start_number: 7)
+  held_reply = sender.reply(receiver.ask(0), 5001)
+  held = sender.seal("go", 5002)
+
+  start_number = u64(each(7, 8))
+  receiver = new_stepped(saved: :cycle(40), start_number: start_number)
+  _ = receiver.ask(0)
+  if start_number == 7 {
+    expect receiver.receive(held_reply, 2) is none
+    expect receiver.receive(held, 3) is some(got) and got.cycle == 5002 and got.payload == "go"
+  } else {
+    expect receiver.receive(held_reply, 2) fails :unasked
+    expect receiver.receive(held, 3) fails :out_of_step(5002)
+  }
+}
+
+test "a sender that has replied can be too far ahead for an ordinary receiver" {
+  var sender = new_sender(), stepped = new_stepped(now: 100, saved: :cycle(1100))
+  expect sender.reply(stepped.ask(100), 100) succeeds
+  var ordinary = new_receiver(main_line, now: 200)
+  expect ordinary.receive(sender.seal("go", 201), 201) fails :early(1201)
+}
+
+test "a delayed copy of a request can make a fresh message stale" {
+  var sender = new_sender(), receiver = new_stepped()
+  request = receiver.ask(10)
+  expect receiver.receive(sender.reply(request, 5011), 12) is none
+  if each(true, false) {
+    expect receiver.receive(sender.reply(request, 5013), 14) is none
+    expect receiver.receive(sender.seal("stop", 5014), 16) fails :stale(5014)
+  } else {
+    frame = sender.seal("stop", 5014)
+    expect receiver.receive(frame, 16) is some(got) and got.cycle == 5014 and got.payload == "stop"
   }
 }
