@@ -1,20 +1,23 @@
 // README.md's stations on a narrow line.
-import ./rig { FakeSite, Rig, Setup, Wire }
+import ./rig { Rig }
 
 fn on_line(speed: Int, buffer_size: Int, command_size: Size) -> Rig {
-  wire = Wire { speed, buffer_size }
-  cabinet_site = FakeSite { now: 5000, order: "x".repeat(command_size) }
-  Rig.new(Setup { cabinet_site, to_box: wire, to_cabinet: wire })
+  var rig = Rig.new()
+  rig.set_speed(speed)
+  rig.to_box.buffer_size = buffer_size
+  rig.to_cabinet.buffer_size = buffer_size
+  rig.panel.order = "x".repeat(command_size)
+  rig
 }
 
 // Loses what reaches the box from cycle 1,000 to `last_lost`.
 fn expect_to_come_back(edit rig: Rig, last_lost: Int) {
-  _ = rig.run_to(999)
-  rig.world.to_box.is_down = true
-  _ = rig.run_to(last_lost)
-  rig.world.to_box.is_down = false
-  _ = rig.run(20)
-  expect rig.run_to(5000).size == 0
+  rig.run_to(999)
+  rig.to_box.is_down = true
+  rig.run_to(last_lost)
+  rig.to_box.is_down = false
+  rig.run(20)
+  rig.expect_live_to(5000)
 }
 
 test "a line of 30 bytes a cycle comes back after an outage" {
@@ -24,8 +27,8 @@ test "a line of 30 bytes a cycle comes back after an outage" {
 
 test "a line of 24 bytes a cycle comes up" {
   var rig = on_line(speed: 24, buffer_size: 256, command_size: 2)
-  _ = rig.run(20)
-  expect rig.run_to(5000).size == 0
+  rig.run(20)
+  rig.expect_live_to(5000)
 }
 
 test "a line of 96 bytes a cycle comes back after an outage, with commands of 64 bytes" {
@@ -43,17 +46,17 @@ type Few = Int where 0 <= it <= 30
 data Outage { after: Few, length: u8, direction: Direction }
 
 fn expect_live_after_20_cycles(edit rig: Rig) {
-  _ = rig.run(20)
-  expect rig.run(130) == []
+  rig.run(20)
+  rig.expect_live_for(130)
 }
 
 fn suffer(edit rig: Rig, outage: Outage) {
-  _ = rig.run(outage.after)
-  rig.world.to_box.is_down = outage.direction is not :to_cabinet
-  rig.world.to_cabinet.is_down = outage.direction is not :to_box
-  _ = rig.run(outage.length)
-  rig.world.to_box.is_down = false
-  rig.world.to_cabinet.is_down = false
+  rig.run(outage.after)
+  rig.to_box.is_down = outage.direction is not :to_cabinet
+  rig.to_cabinet.is_down = outage.direction is not :to_box
+  rig.run(outage.length)
+  rig.to_box.is_down = false
+  rig.to_cabinet.is_down = false
 }
 
 test "a line that's fast enough is live within 20 cycles of the start, and of any outage" (
@@ -85,16 +88,15 @@ test "a line that stalls, and keeps its frames, comes back once its buffers have
 ) {
   speed = least_speed(command_size)
   var rig = on_line(speed, 1024, command_size)
-  _ = rig.run(30)
-  if direction is not :to_cabinet { rig.world.to_box.speed = 0 }
-  if direction is not :to_box { rig.world.to_cabinet.speed = 0 }
-  _ = rig.run(length)
-  rig.world.to_box.speed = speed
-  rig.world.to_cabinet.speed = speed
+  rig.run(30)
+  if direction is not :to_cabinet { rig.to_box.speed = 0 }
+  if direction is not :to_box { rig.to_cabinet.speed = 0 }
+  rig.run(length)
+  rig.set_speed(speed)
 
   // Each buffer takes its turn on the way to the box, which has over 5 bytes a cycle to spare.
-  _ = rig.run(2 * 1024 / 5)
-  expect rig.run(130) == []
+  rig.run(2 * 1024 / 5)
+  rig.expect_live_for(130)
 }
 
 test "the least speed is enough for commands of 64 KB too" {

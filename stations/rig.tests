@@ -1,164 +1,93 @@
-// Runs README.md's stations on a simulated line, a cycle at a time.
-import unsent { Plan, Saved, Timing }
-import ../tests/fixtures { main_line, west }
-import ./site { Site, StoreFailed }
+// Runs README.md's stations on a simulated line, a cycle at a time. A test makes a Rig from a
+// Setup, and then runs it, upsets it and looks at it in turn.
+import unsent { State, Timing }
+import ../tests/fixtures { main_line, network, west }
+import ./fakes { FakePanel, FakeSignal, FakeSite }
+import ./site { Panel, SignalSite, Site }
 import ./stations { Cabinet, SignalBox, SteppedBox, Switch }
-
-// What's around one station, and outlasts its restarts.
-pub data FakeSite {
-  now: u32,
-  ahead: u32 = 1000,
-  inbox: List<List<u8>> = [],
-  outbox: List<List<u8>> = [],
-  stored: Saved = :nothing,
-  writes: Int = 0,
-  is_store_broken: Bool = false,
-  // Whether a store has failed since the last command was acted on.
-  has_missed_a_save: Bool = false,
-  starts: u64 = 0,
-  // What a cabinet has to send, and the command that's in force at a box.
-  order: Text = "go",
-  signal: Text? = none,
-  acted_on: List<Text> = [],
-}
-
-pub FakeSite is Site {
-  fn arrivals(edit self) -> List<List<u8>> { replace(edit @inbox, []) }
-  fn send(edit self, frame: [u8]) { @outbox.push(copy frame) }
-  fn load(self) -> Saved { @stored }
-
-  fn store(edit self, saved: Saved) {
-    if @is_store_broken {
-      @has_missed_a_save = true
-      fail StoreFailed {}
-    }
-
-    @stored = saved
-    @writes += 1
-  }
-
-  fn next_start(edit self) -> u64 {
-    @starts += 1
-    @starts
-  }
-
-  fn command(self) -> List<u8> { copy @order.bytes }
-
-  fn act_on(edit self, command: [u8]) {
-    @signal = command.utf8_lossy()
-    @acted_on.push(command.utf8_lossy())
-    @has_missed_a_save = false
-  }
-
-  fn fall_back(edit self) { @signal = none }
-  fn report(self, _problem: Str) {}
-}
-
-// One direction of the line. Frames go in order, from a buffer that drops any that doesn't fit.
-pub data Wire {
-  // In bytes a cycle, and in bytes.
-  speed: Int = 1_000_000,
-  buffer_size: Int = 1_000_000,
-  // How many cycles after its last byte has gone a frame arrives.
-  trip: Int = 1,
-  // While it's down, what would arrive is lost.
-  is_down: Bool = false,
-  // Whether frames that arrive in one cycle are read with the last one sent first.
-  reverses: Bool = false,
-  buffer: List<List<u8>> = [],
-  // How much of the buffer's first frame has gone.
-  bytes_gone: Int = 0,
-  // These are on their way, and are listed with the time at which they arrive.
-  frames: List<(Int, List<u8>)> = [],
-}
-
-fn Wire.carry(edit self, take sent: List<List<u8>>, time: Int) {
-  for frame in take sent {
-    if @buffer.sum(waiting => waiting.size) + frame.size <= @buffer_size { @buffer.push(frame) }
-  }
-
-  @bytes_gone += @speed
-  while not @buffer.is_empty() and @buffer[0].size <= @bytes_gone {
-    @bytes_gone -= @buffer[0].size
-    @frames.push((time + @trip, @buffer.remove(0)))
-  }
-
-  if @buffer.is_empty() { @bytes_gone = 0 }
-}
-
-fn Wire.arrivals(edit self, time: Int) -> List<List<u8>> {
-  arrived = @frames.filter(((at, _)) => at == time).map(((_, frame)) => frame)
-  @frames.retain(((at, _)) => at > time)
-  if @is_down { [] } else if @reverses { arrived.reversed() } else { arrived }
-}
-
-// Takes off the line the frame that was sent last.
-pub fn Wire.hold_up(edit self) -> List<u8> { (@frames.pop() else panic("nothing was sent")).1 }
+import ./wire { Wire }
 
 pub type Kind = ordinary | stepped
 
+// How the stations start. None of it changes as they run.
 pub data Setup {
   kind: Kind = :stepped,
   timing: Timing = main_line,
-  box_site: FakeSite = FakeSite { now: 0 },
-  cabinet_site: FakeSite = FakeSite { now: 5000 },
-  to_box: Wire = Wire {},
-  to_cabinet: Wire = Wire {},
+  box_count: u32 = 0,
+  cabinet_count: u32 = 5000,
+  // How far ahead each station saves.
+  box_ahead: u32 = 1000,
+  cabinet_ahead: u32 = 1000,
   // On a shared line, each station also hears its own frames.
   is_shared: Bool = false,
 }
 
 pub type AnyBox = ordinary(SignalBox) | stepped(SteppedBox, Switch)
 
-// `time` is the next cycle to run, counted from the first start.
-pub data Rig { time: Int = 0, world: Setup, box: AnyBox, cabinet: Cabinet, is_live: Bool = false }
+pub type Rig {
+  setup: Setup,
+  // Few tests need to go round the stations' own loops, by calling their ends.
+  pub box: AnyBox,
+  pub cabinet: Cabinet,
+  // The next cycle to run. It's counted from the first start, whatever the stations' counts do.
+  pub readonly time: Int = 0,
+  // The cycles that ended with the link restrictive.
+  restrictive: List<Int> = [],
 
-pub fn Rig.new(take setup: Setup = Setup {}) -> Rig {
-  var world = setup
-  box = world.start_box()
-  cabinet = world.start_cabinet()
-  Rig { world, box, cabinet }
+  // What's around the stations, which a test may change between cycles.
+  pub box_count: u32,
+  pub box_site: FakeSite,
+  pub signal: FakeSignal,
+  pub cabinet_count: u32,
+  pub cabinet_site: FakeSite,
+  pub panel: FakePanel = FakePanel {},
+  pub to_box: Wire = Wire.new(),
+  pub to_cabinet: Wire = Wire.new(),
 }
 
-fn Setup.start_box(edit self) -> AnyBox {
-  plan = Plan.new([west])
-  (now, ahead) = (@box_site.now, @box_site.ahead)
-  switch = Switch { main_line, standby: @timing }
-  with Site = edit @box_site {
-    match @kind {
-      :ordinary => :ordinary(SignalBox.new(plan, west, @timing, now, ahead))
-      :stepped => :stepped(SteppedBox.new(plan, west, @timing, now, ahead), switch)
+pub fn Rig.new(setup: Setup = Setup {}) -> Rig {
+  Setup { box_count, cabinet_count, .. } = setup
+  var box_site = FakeSite {}, signal = FakeSignal {}, cabinet_site = FakeSite {}
+  box = start_box(setup, box_count, edit box_site, edit signal)
+  cabinet = start_cabinet(setup, edit cabinet_site)
+  Rig { setup, box, cabinet, box_count, box_site, signal, cabinet_count, cabinet_site }
+}
+
+fn start_box(setup: Setup, now: u32, edit site: FakeSite, edit signal: FakeSignal) -> AnyBox {
+  Setup { timing, box_ahead, .. } = setup
+  switch = Switch { main_line, standby: timing }
+  with Site = edit site, SignalSite = edit signal {
+    match setup.kind {
+      :ordinary => :ordinary(SignalBox.new(network(), west, timing, now, box_ahead))
+      :stepped => :stepped(SteppedBox.new(network(), west, timing, now, box_ahead), switch)
     }
   }
 }
 
-fn Setup.start_cabinet(edit self) -> Cabinet {
-  ahead = copy @cabinet_site.ahead
-  with Site = edit @cabinet_site { Cabinet.new(Plan.new([west]), west, ahead) }
+fn start_cabinet(setup: Setup, edit site: FakeSite) -> Cabinet {
+  with Site = edit site { Cabinet.new(network(), west, setup.cabinet_ahead) }
 }
 
-pub fn Rig.restart_box(edit self, now: u32) {
-  @world.box_site.now = now
-  @box = @world.start_box()
-}
-
-pub fn Rig.restart_cabinet(edit self, now: u32) {
-  @world.cabinet_site.now = now
-  @cabinet = @world.start_cabinet()
-}
-
+// Runs one cycle.
 pub fn Rig.step(edit self) {
-  edit world = @world
-  for_box = world.to_box.arrivals(@time)
-  for_cabinet = world.to_cabinet.arrivals(@time)
-  world.box_site.inbox.extend(if world.is_shared { for_cabinet + for_box } else { for_box })
-  world.cabinet_site.inbox.extend(if world.is_shared { for_cabinet + for_box } else { for_cabinet })
+  for_box = @to_box.arrivals(@time)
+  for_cabinet = @to_cabinet.arrivals(@time)
+  @box_site.inbox.extend(if @setup.is_shared { for_cabinet + for_box } else { for_box })
+  @cabinet_site.inbox.extend(if @setup.is_shared { for_cabinet + for_box } else { for_cabinet })
 
-  cabinet_now = copy world.cabinet_site.now
-  with Site = edit world.cabinet_site { @cabinet.run_cycle(cabinet_now) }
+  with Site = edit @cabinet_site, Panel = edit @panel { @cabinet.run_cycle(@cabinet_count) }
+  if @run_box() is :restrictive { @restrictive.push(@time) }
 
-  now = copy world.box_site.now
-  state = with Site = edit world.box_site {
+  @to_box.carry(replace(edit @cabinet_site.outbox, []), @time)
+  @to_cabinet.carry(replace(edit @box_site.outbox, []), @time)
+  @cabinet_count += 1
+  @box_count += 1
+  @time += 1
+}
+
+fn Rig.run_box(edit self) -> State {
+  now = copy @box_count
+  with Site = edit @box_site, SignalSite = edit @signal {
     match edit @box {
       :ordinary(box) => {
         box.run_cycle(now)
@@ -171,54 +100,79 @@ pub fn Rig.step(edit self) {
       }
     }
   }
-
-  @is_live = state is :live
-  world.to_box.carry(replace(edit world.cabinet_site.outbox, []), @time)
-  world.to_cabinet.carry(replace(edit world.box_site.outbox, []), @time)
-  world.cabinet_site.now += 1
-  world.box_site.now += 1
-  @time += 1
 }
 
-// Runs up to and including cycle `last`, and returns those that ended with the link restrictive.
-pub fn Rig.run_to(edit self, last: Int) -> List<Int> {
-  var restrictive = List<Int>()
-  for time in copy @time..=last {
-    @step()
-    if not @is_live { restrictive.push(time) }
-  }
-
-  restrictive
+pub fn Rig.run(edit self, cycles: Int) {
+  for _ in 0..cycles { @step() }
 }
 
-pub fn Rig.run(edit self, cycles: Int) -> List<Int> { @run_to(@time + cycles - 1) }
+// Runs up to and including cycle `last`.
+pub fn Rig.run_to(edit self, last: Int) { @run(last + 1 - @time) }
 
-// Sends frames by another line from here on.
-pub fn Rig.set_trip(edit self, trip: Int) {
-  @world.to_box.trip = trip
-  @world.to_cabinet.trip = trip
+// Runs that many cycles, and expects each to end with the link live.
+pub fn Rig.expect_live_for(edit self, cycles: Int) {
+  first = copy @time
+  @run(cycles)
+  expect @restrictive_cycles(since: first) == []
 }
 
-pub fn Rig.lose_frames(edit self) {
-  @world.to_box.frames = []
-  @world.to_cabinet.frames = []
+pub fn Rig.expect_live_to(edit self, last: Int) { @expect_live_for(last + 1 - @time) }
+
+pub fn Rig.restrictive_cycles(self, since: Int) -> List<Int> {
+  @restrictive.filter(time => time >= since)
 }
 
-pub fn Rig.to_standby(edit self, standby: Timing) {
-  now = copy @world.box_site.now
-  if edit @box is :stepped(box, switch) {
-    switch.standby = standby
-    with Site = edit @world.box_site { switch.to_standby(edit box, now) }
-  }
-}
-
-pub fn Rig.to_main_line(edit self) {
-  if edit @box is :stepped(_, switch) { switch.to_main_line(@world.box_site.now) }
-}
+// Whether the latest cycle ended with the link live.
+pub fn Rig.is_live(self) -> Bool { @restrictive.last() != @time - 1 }
 
 pub fn Rig.timing(self) -> Timing {
   match @box {
     :ordinary(box) => box.receiver.timing
     :stepped(box, _) => box.receiver.timing()
   }
+}
+
+pub fn Rig.restart_box(edit self, now: u32) {
+  @box_count = now
+  @box = start_box(@setup, now, edit @box_site, edit @signal)
+}
+
+pub fn Rig.restart_cabinet(edit self, now: u32) {
+  @cabinet_count = now
+  @cabinet = start_cabinet(@setup, edit @cabinet_site)
+}
+
+// The box reads these frames in the next cycle, ahead of any from the line.
+pub fn Rig.hand_to_box(edit self, frames: [List<u8>]) { @box_site.inbox.extend(frames) }
+
+// These three act on both directions of the line.
+
+pub fn Rig.set_trip(edit self, trip: Int) {
+  @to_box.trip = trip
+  @to_cabinet.trip = trip
+}
+
+pub fn Rig.set_speed(edit self, speed: Int) {
+  @to_box.speed = speed
+  @to_cabinet.speed = speed
+}
+
+pub fn Rig.lose_frames(edit self) {
+  @to_box.lose_frames()
+  @to_cabinet.lose_frames()
+}
+
+// These two tell a stepped box's Switch which line is in use. They don't change the line.
+
+pub fn Rig.to_standby(edit self, standby: Timing) {
+  now = copy @box_count
+  :stepped(box, switch) = edit @box else panic("only a stepped box has a switch")
+  switch.standby = standby
+  with Site = edit @box_site { switch.to_standby(edit box, now) }
+}
+
+pub fn Rig.to_main_line(edit self) {
+  now = copy @box_count
+  :stepped(_, switch) = edit @box else panic("only a stepped box has a switch")
+  switch.to_main_line(now)
 }

@@ -1,29 +1,29 @@
 // README.md's boxes, with a store that fails.
-import unsent { Timing }
-import ./rig { FakeSite, Kind, Rig, Setup }
+import ../tests/fixtures { timing }
+import ./rig { Kind, Rig, Setup }
 
-fn started(kind: Kind, ahead: u32) -> Rig {
-  setup = Setup { kind, box_site: FakeSite { now: 0, ahead } }
-  if kind is :stepped { return Rig.new(setup) }
-  timing = Timing { max_age: 2, max_lead: 0, max_silence: 3 }
-  Rig.new(Setup { ..setup, timing, cabinet_site: FakeSite { now: 0 } })
+fn new_rig(kind: Kind, box_ahead: u32) -> Rig {
+  match kind {
+    :ordinary => Rig.new(Setup { kind, box_ahead, timing: timing(2, 0, 3), cabinet_count: 0 })
+    :stepped => Rig.new(Setup { kind, box_ahead })
+  }
 }
 
 test "a box has fallen back for as long as it can't save" {
-  var rig = started(each(Kind.all), ahead: 0)
-  _ = rig.run_to(39)
-  expect rig.world.box_site.signal == "go"
+  var rig = new_rig(each(Kind.all), box_ahead: 0)
+  rig.run_to(39)
+  expect rig.signal.in_force == "go"
 
-  rig.world.box_site.is_store_broken = true
+  rig.box_site.is_store_broken = true
   for time in 40..=99 {
-    if time == 50 { rig.world.cabinet_site.order = "stop" }
+    if time == 50 { rig.panel.order = "stop" }
     rig.step()
-    expect rig.world.box_site.signal is none
+    expect rig.signal.in_force is none
   }
 
-  rig.world.box_site.is_store_broken = false
+  rig.box_site.is_store_broken = false
   rig.step()
-  expect rig.world.box_site.signal == "stop"
+  expect rig.signal.in_force == "stop"
 }
 
 type Ahead = u32 where it <= 5
@@ -37,21 +37,26 @@ test "no command stays in force once a later delivery couldn't be saved" (
   ahead: Ahead,
   cycles: List<Cycle>,
 ) {
-  var rig = started(kind, ahead)
-  _ = rig.run(10)
+  var rig = new_rig(kind, ahead), has_missed_a_save = false
+  rig.run(10)
   for cycle in cycles {
-    rig.world.cabinet_site.order = "command {rig.time}"
-    rig.world.box_site.is_store_broken = cycle.is_store_broken
-    rig.world.to_box.trip = cycle.trip
+    rig.panel.order = "command {rig.time}"
+    rig.box_site.is_store_broken = cycle.is_store_broken
+    rig.to_box.trip = cycle.trip
+    failed_writes = copy rig.box_site.failed_writes
+    rig.signal.acted_on.clear()
     rig.step()
-    site = rig.world.box_site
-    expect (site.signal is not none) == (rig.is_live and not site.has_missed_a_save)
+
+    // Deliveries rise, so in one cycle, those that are already saved come before any that fails.
+    if not rig.signal.acted_on.is_empty() { has_missed_a_save = false }
+    if rig.box_site.failed_writes > failed_writes { has_missed_a_save = true }
+    expect (rig.signal.in_force is not none) == (rig.is_live() and not has_missed_a_save)
   }
 
   // It obeys again once it can save.
-  rig.world.box_site.is_store_broken = false
-  rig.world.cabinet_site.order = "stop"
+  rig.box_site.is_store_broken = false
+  rig.panel.order = "stop"
   rig.set_trip(1)
-  _ = rig.run(10)
-  expect rig.world.box_site.signal == "stop"
+  rig.run(10)
+  expect rig.signal.in_force == "stop"
 }
