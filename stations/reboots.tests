@@ -1,4 +1,5 @@
 // README.md's stations, through restarts of either end.
+import ../tests/fixtures { last_cycle, timing }
 import ./rig { Kind, Rig, Setup }
 
 test "the stations bring the link up within ten cycles of any reboot, and keep it up" {
@@ -130,4 +131,29 @@ test "with an ordinary box, a restarted cabinet is silent up to its saved cycle,
   rig.restart_cabinet(now: 50)
   rig.run_to(300)
   expect rig.restrictive_cycles(since: 50) == List.filled_by(48, n => 54 + n)
+}
+
+test "stations that save ahead near the last cycle store just that, and a restart bars the rest" {
+  start = last_cycle - 10
+  var rig = Rig.new(Setup {
+    kind: :ordinary,
+    timing: timing(2, 0, 3),
+    box_count: start,
+    cabinet_count: start,
+  })
+
+  rig.run(2)
+  expect rig.signal.acted_on == []
+  rig.step()
+  expect rig.signal.acted_on == ["go"]
+
+  rig.run(3)
+  for site in [rig.box_site, rig.cabinet_site] {
+    expect site.writes == 1 and site.stored == :cycle(last_cycle)
+  }
+
+  rig.signal.acted_on.clear()
+  rig.restart_box(now: start + 6)
+  rig.run(4)
+  expect rig.signal.acted_on == [] and rig.signal.in_force is none
 }

@@ -33,6 +33,8 @@ pub type Rig {
   pub readonly time: Int = 0,
   // The cycles that ended with the link restrictive.
   restrictive: List<Int> = [],
+  // The box's own count at each request that it sent.
+  pub readonly asked_at: List<u32> = [],
 
   // What's around the stations, which a test may change between cycles.
   pub box_count: u32,
@@ -77,6 +79,7 @@ pub fn Rig.step(edit self) {
 
   with Site = edit @cabinet_site, Panel = edit @panel { @cabinet.run_cycle(@cabinet_count) }
   if @run_box() is :restrictive { @restrictive.push(@time) }
+  for _ in @box_site.outbox { @asked_at.push(@box_count) }
 
   @to_box.carry(replace(edit @cabinet_site.outbox, []), @time)
   @to_cabinet.carry(replace(edit @box_site.outbox, []), @time)

@@ -78,6 +78,19 @@ test "the switch back keeps the link live, from four or six cycles each way" {
   rig.expect_live_for(51)
 }
 
+test "the switch back waits for an exchange that begins after the standby max_age" {
+  (back_at, tightens_in) = each((201, 212), (202, 237))
+  var rig = on_standby_line(3, standby)
+  rig.run(20)
+  rig.expect_live_to(back_at - 1)
+  switch_back(edit rig)
+  rig.expect_live_to(tightens_in - 1)
+  expect rig.timing() == standby
+  rig.expect_live_for(1)
+  expect rig.timing() == main_line
+  rig.expect_live_for(100)
+}
+
 test "the switch back works in the last 100 cycles of the box's count" {
   var rig = on_standby_line(3, standby, box_count: 4_294_967_000)
   rig.run_to(19)
