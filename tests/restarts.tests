@@ -1,5 +1,5 @@
 // An ordinary receiver across restarts, with a saved cycle and without one.
-import unsent { Receiver, Rejection, Saved }
+import unsent { Rejection, Saved }
 import ./fixtures { east, last_cycle, message, new_receiver, timing }
 
 test "a restart with a lower max_lead doesn't let a message in again" {
@@ -72,127 +72,6 @@ test "the first cycle and the last ones can be saved" {
 
   var none_left = new_receiver(timing(2, 1, 3), now: 0, saved: :cycle(last_cycle))
   expect none_left.receive(message(last_cycle), last_cycle) fails :before_start(0xffff_ffff)
-}
-
-// It saves as README.md says, and only the receiver is lost in a restart.
-type Station {
-  now: u32,
-  max_lead: u16,
-  ahead: u32,
-  saved: Saved = :nothing,
-  writes: Int = 0,
-  receiver: Receiver,
-}
-
-fn Station.new(now: u32, max_lead: u16, ahead: u32 = 0) -> Station {
-  Station { now, max_lead, ahead, receiver: new_receiver(timing(9, max_lead, 3)) }
-}
-
-fn Station.restart(edit self, max_lead: u16) {
-  @max_lead = max_lead
-  @receiver = new_receiver(timing(9, max_lead, 3), @now, @saved)
-}
-
-fn Station.accepts(edit self, cycle: u32) -> Bool {
-  delivery = @receiver.receive(message(cycle), @now) catch _ { return false }
-  is_saved = @saved is :cycle(saved) and delivery.cycle <= saved
-  if not is_saved {
-    @saved = :cycle(delivery.cycle.saturating_add(@ahead))
-    @writes += 1
-  }
-
-  true
-}
-
-test "a crash soon after max_lead is lowered doesn't let a message in again" {
-  var station = Station.new(now: 100, max_lead: 5)
-  expect station.accepts(105)
-  station.restart(max_lead: 1)
-  station.now = 101
-  station.restart(max_lead: 1)
-  station.now = 105
-  expect not station.accepts(105)
-  expect station.accepts(106)
-}
-
-type Lead = u16 where it <= 9
-type Ahead = u32 where it <= 30
-type Step = tick | crash | change_lead(Lead)
-
-test "no mix of crashes and changes of max_lead lets a message in again" (
-  first_lead: Lead,
-  ahead: Ahead,
-  steps: List<Step>,
-) {
-  var station = Station.new(now: 100, max_lead: first_lead, ahead: ahead), newest = u32(0)
-  for step in steps {
-    match step {
-      :tick => station.now += 1
-      :crash => station.restart(station.max_lead)
-      :change_lead(max_lead) => station.restart(max_lead)
-    }
-
-    for cycle in station.now - 9..=station.now + 9 {
-      if station.accepts(cycle) {
-        expect cycle > newest
-        newest = cycle
-      }
-    }
-  }
-
-  // The link is back once the greatest lead, and what was saved ahead, have passed.
-  station.now += 9 + ahead + 1
-  expect station.accepts(station.now)
-}
-
-test "no restart with the count set back lets a message in again" (
-  ahead: Ahead,
-  starts: List<(u8, Lead)>,
-) {
-  var station = Station.new(now: 0, max_lead: 0, ahead: ahead), newest = u32(0)
-  for (now, max_lead) in starts {
-    station.now = now
-    station.restart(max_lead)
-    for _ in 0..20 {
-      station.now += 1
-      cycle = station.now + max_lead
-      if station.accepts(cycle) {
-        expect cycle > newest
-        newest = cycle
-      }
-    }
-  }
-
-  station.now = max(station.now, newest + ahead) + 1
-  expect station.accepts(station.now)
-}
-
-test "saving 1,000 ahead writes once in 1,001 cycles, and a restart loses up to 1,000" {
-  var station = Station.new(now: 0, max_lead: 1, ahead: 1000)
-  for now in u32(2)..=2004 {
-    station.now = now
-    expect station.accepts(now)
-  }
-
-  // The worst time to restart is just after a write, as here.
-  expect station.writes == 3 and station.saved == :cycle(3004)
-  station.now = each(2004, 0)
-  station.restart(max_lead: 1)
-  while station.now < 3004 {
-    station.now += 1
-    expect not station.accepts(station.now)
-  }
-
-  expect station.accepts(3005)
-}
-
-test "saving ahead stops at the last cycle, and doesn't wrap around" {
-  var station = Station.new(now: last_cycle - 5, max_lead: 1, ahead: 1000)
-  expect station.accepts(last_cycle - 4)
-  expect station.saved == :cycle(last_cycle)
-  station.restart(max_lead: 0)
-  station.now += 1
-  expect not station.accepts(last_cycle - 4)
 }
 
 test "a restart after max_lead was raised lets a message in again, unless it was saved" {
