@@ -1,7 +1,7 @@
 // Once it has started, a station never panics or fails, whatever it holds, hears or is told that
 // the count is. These functions are only here to be proved.
 import unsent { SteppedReceiver }
-import ./stations { Cabinet, SignalBox, SteppedBox, Switch }
+import ./stations { Cabinet, OrdinaryBox, SteppedBox, Switch }
 
 pub fn a_cabinet_never_stops(edit cabinet: Cabinet, now: u32) {
   claim succeeds
@@ -10,7 +10,7 @@ pub fn a_cabinet_never_stops(edit cabinet: Cabinet, now: u32) {
   cabinet.run_cycle(now)
 }
 
-pub fn an_ordinary_box_never_stops(edit box: SignalBox, now: u32) {
+pub fn an_ordinary_box_never_stops(edit box: OrdinaryBox, now: u32) {
   claim succeeds
   claim never panics
 

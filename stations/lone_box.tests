@@ -3,9 +3,9 @@
 import ../tests/fixtures { last_cycle, message, network, timing, west }
 import ./fakes { FakeSignal, FakeSite }
 import ./site { SignalSite, Site }
-import ./stations { SignalBox }
+import ./stations { OrdinaryBox }
 
-type LoneBox { now: u32, max_lead: u16, ahead: u32, site: FakeSite, station: SignalBox }
+type LoneBox { now: u32, max_lead: u16, ahead: u32, site: FakeSite, station: OrdinaryBox }
 
 // The box first started at 0, and its count is at `now`.
 fn LoneBox.new(now: u32, max_lead: u16, ahead: u32 = 0) -> LoneBox {
@@ -19,9 +19,9 @@ fn LoneBox.restart(edit self, max_lead: u16) {
   @station = start_box(edit @site, @now, max_lead, @ahead)
 }
 
-fn start_box(edit site: FakeSite, now: u32, max_lead: u16, ahead: u32) -> SignalBox {
+fn start_box(edit site: FakeSite, now: u32, max_lead: u16, ahead: u32) -> OrdinaryBox {
   with Site = edit site {
-    SignalBox.new(network(), west, timing(9, max_lead, 3), now, ahead)
+    OrdinaryBox.new(network(), west, timing(9, max_lead, 3), now, ahead)
   }
 }
 

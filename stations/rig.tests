@@ -4,7 +4,7 @@ import unsent { State, Timing }
 import ../tests/fixtures { main_line, network, west }
 import ./fakes { FakePanel, FakeSignal, FakeSite }
 import ./site { Panel, SignalSite, Site }
-import ./stations { Cabinet, SignalBox, SteppedBox, Switch }
+import ./stations { Cabinet, OrdinaryBox, SteppedBox, Switch }
 import ./wire { Wire }
 
 pub type Kind = ordinary | stepped
@@ -22,7 +22,7 @@ pub data Setup {
   is_shared: Bool = false,
 }
 
-pub type AnyBox = ordinary(SignalBox) | stepped(SteppedBox, Switch)
+pub type AnyBox = ordinary(OrdinaryBox) | stepped(SteppedBox, Switch)
 
 pub type Rig {
   setup: Setup,
@@ -60,7 +60,7 @@ fn start_box(setup: Setup, now: u32, edit site: FakeSite, edit signal: FakeSigna
   switch = Switch { main_line, standby: timing }
   with Site = edit site, SignalSite = edit signal {
     match setup.kind {
-      :ordinary => :ordinary(SignalBox.new(network(), west, timing, now, box_ahead))
+      :ordinary => :ordinary(OrdinaryBox.new(network(), west, timing, now, box_ahead))
       :stepped => :stepped(SteppedBox.new(network(), west, timing, now, box_ahead), switch)
     }
   }

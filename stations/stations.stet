@@ -21,14 +21,20 @@ fn obey(delivery: Delivery, edit saved: Saved, ahead: u32) {
   act_on(delivery.payload)
 }
 
-pub data SignalBox { receiver: Receiver, saved: Saved, ahead: u32 }
+pub data OrdinaryBox { receiver: Receiver, saved: Saved, ahead: u32 }
 
-pub fn SignalBox.new(plan: Plan, route: Route, timing: Timing, now: u32, ahead: u32) -> SignalBox {
+pub fn OrdinaryBox.new(
+  plan: Plan,
+  route: Route,
+  timing: Timing,
+  now: u32,
+  ahead: u32,
+) -> OrdinaryBox {
   saved = load()
-  SignalBox { receiver: Receiver.new(plan, route, timing, now, saved), saved, ahead }
+  OrdinaryBox { receiver: Receiver.new(plan, route, timing, now, saved), saved, ahead }
 }
 
-pub fn SignalBox.run_cycle(edit self, now: u32) {
+pub fn OrdinaryBox.run_cycle(edit self, now: u32) {
   for frame in arrivals() {
     delivery = @receiver.receive(frame, now) catch rejection {
       report("{rejection}")
@@ -65,6 +71,12 @@ pub fn Cabinet.run_cycle(edit self, now: u32) {
 
 const step_life = 100
 
+// The box asks this often, so that a few lost frames don't end the step.
+const usual_ask_gap = 25
+
+// Asking more often than this can fill a narrow line, and make every reply late.
+const least_ask_gap = 5
+
 pub data SteppedBox { receiver: SteppedReceiver, saved: Saved, ahead: u32, next_ask: Int = 0 }
 
 pub fn SteppedBox.new(
@@ -96,12 +108,16 @@ pub fn SteppedBox.run_cycle(edit self, now: u32) {
   is_restrictive = @receiver.state(now) is :restrictive
   if is_restrictive { fall_back() }
 
-  has_recent_reply = @receiver.last_in_step is some(last) and last > Int(now) - 25 + step_life
+  has_recent_reply = @has_reply_to_request_after(Int(now) - usual_ask_gap)
   if (is_restrictive or not has_recent_reply) and now >= @next_ask {
-    // Asking more often can fill a narrow line, and make every reply late.
-    @next_ask = Int(now) + 5
+    @next_ask = Int(now) + least_ask_gap
     { send(@receiver.ask(now)) } catch refusal { report("{refusal}") }
   }
+}
+
+// The step ends `step_life` cycles after the latest request that was answered.
+fn SteppedBox.has_reply_to_request_after(self, cycle: Int) -> Bool {
+  @receiver.last_in_step is some(last) and last > cycle + step_life
 }
 
 pub data Switch { main_line: Timing, standby: Timing, back_at: u32? = none }
@@ -121,7 +137,7 @@ pub fn Switch.run_cycle(edit self, edit box: SteppedBox, now: u32) {
 
   // A request on the standby line may be answered until this cycle, so wait for a later exchange.
   standby_ends = Int(back_at) + @standby.max_age
-  if box.receiver.last_in_step is some(last) and last > standby_ends + step_life {
+  if box.has_reply_to_request_after(standby_ends) {
     box.receiver.change_timing(@main_line, now) catch refusal {
       report("{refusal}")
       return
