@@ -63,6 +63,13 @@ pub inline fn Residue.of_frame(payload: [u8], checks: u64) -> Residue {
   Residue { bits: remainder_of(payload) ^ checks_to_remainder.apply(checks) }
 }
 
+// Returns a frame's payload and its residue, or none if it's too short to hold its checks.
+pub inline fn take_apart(frame: [u8]) -> ([u8], Residue)? {
+  if frame.size < checks_size { return none }
+  payload = frame[..frame.size - checks_size]
+  (payload, Residue.of_frame(payload, frame.load_le64(payload.size)))
+}
+
 // This is the same in every cycle. Two routes can be confused exactly when theirs are equal.
 pub fn Residue.signature(self) -> u32 { u32(@bits >> 32) }
 

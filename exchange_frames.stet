@@ -20,31 +20,6 @@ pub type Kind = message | request | reply
 const request_code: u32 = 1
 const reply_code: u32 = 2
 
-// Why an end didn't make a frame or change its timing. The last five are about a frame that a
-// sender was to reply to.
-pub type Refusal =
-  | clock_went_back
-  | out_of_cycles
-  | too_short
-  | damaged
-  | stray_message(Route)
-  | stray_request(Route)
-  | stray_reply(Route)
-
-Refusal is Shown {
-  fn text(self) -> Text {
-    match self {
-      :clock_went_back => "this end's cycle count went backward"
-      :out_of_cycles => "the link count is past the last cycle"
-      :too_short => "too short to hold its checks"
-      :damaged => "damaged, or from a route that isn't in the plan"
-      :stray_message(route) => "not for this end: it's a message on {route}"
-      :stray_request(route) => "not for this end: it's a request on {route}"
-      :stray_reply(route) => "not for this end: it's a reply on {route}"
-    }
-  }
-}
-
 // A reply is its request with the sender's link count in place of the receiver's. It brings the
 // other fields back, so the receiver needs no list of what it has asked.
 pub data Contents {

@@ -1,12 +1,12 @@
 // The bytes of a request and a reply, and how they're told from other frames.
 import codec
-import ./checks { never_cancel, signature_changes }
+import ./checks { never_cancel, signature_changes, take_apart }
 import ./tests/fixtures { east, west }
 import ./tests/plain { plain_frame, plain_reply, plain_request }
 
 fn kind_of(plan: Plan, frame: [u8]) -> (Kind, Route)? {
-  payload = frame[..frame.size - 8]
-  identify(plan, frame, Residue.of_frame(payload, frame.load_le64(payload.size)))
+  (_, residue) = take_apart(frame) else panic("the frame is too short")
+  identify(plan, frame, residue)
 }
 
 test "requests and replies are as README.md gives them, and read back" (
@@ -88,16 +88,4 @@ test "no route has a rival if all stations are numbered below 32,768" {
   senders = List.filled_by(15, bit => Residue.of_route(u32(1) << bit, 0).signature() ^ zero)
   receivers = List.filled_by(15, bit => Residue.of_route(0, u32(1) << bit).signature() ^ zero)
   expect never_cancel(senders + receivers + [twin_bits])
-}
-
-fn text_of(refusal: Refusal) -> Text { "{refusal}" }
-
-test text_of {
-  :clock_went_back     => "this end's cycle count went backward"
-  :out_of_cycles       => "the link count is past the last cycle"
-  :too_short           => "too short to hold its checks"
-  :damaged             => "damaged, or from a route that isn't in the plan"
-  :stray_message(east) => "not for this end: it's a message on route 12 to 1"
-  :stray_request(east) => "not for this end: it's a request on route 12 to 1"
-  :stray_reply(east)   => "not for this end: it's a reply on route 12 to 1"
 }

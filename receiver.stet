@@ -1,12 +1,13 @@
 // The receiving end of a route.
 part laws, reasons, step_laws, stepped, timing_laws
 
-import ./checks { Residue, checks_size, cycle_of, senders_differ }
+import ./checks { Residue, cycle_of, senders_differ, take_apart }
 import ./exchange_frames {
-  Contents, Refusal, exchange_size, identify, is_foreign_to, is_frame_of, is_sealed_as, rival_of,
+  Contents, exchange_size, identify, is_foreign_to, is_frame_of, is_sealed_as, rival_of,
 }
 import ./plan { NotInPlan, Plan, Route, residue_of }
 import ./recent { Recent, reach }
+import ./refusal { Refusal }
 import ./sender { Sender }
 
 // All of these are counts of cycles.
@@ -211,9 +212,7 @@ inline fn Receiver.read_message(self, frame: [u8], now: u32) -> Delivery fails R
   from frame
 
   if now < @clock { fail :clock_went_back }
-  if frame.size < checks_size { fail :too_short }
-  payload = frame[..frame.size - checks_size]
-  residue = Residue.of_frame(payload, frame.load_le64(payload.size))
+  (payload, residue) = take_apart(frame) else fail :too_short
   cycle = residue.cycle_on(@residue) else fail @explain_mismatch(frame, residue)
   Delivery { cycle, payload }
 }

@@ -1,9 +1,10 @@
 // The sending end of a route.
 part sender_laws
 
-import ./checks { Residue, checks_for, checks_size, cycle_of }
-import ./exchange_frames { Contents, Refusal, exchange_size, identify, is_foreign_to, is_frame_of }
+import ./checks { Residue, checks_for, checks_size, cycle_of, take_apart }
+import ./exchange_frames { Contents, exchange_size, identify, is_foreign_to, is_frame_of }
 import ./plan { NotInPlan, Plan, Route, residue_of }
+import ./refusal { Refusal }
 import ./receiver { Saved }
 
 // It's unique because a copy could seal a second message in the same cycle.
@@ -163,9 +164,7 @@ pub fn Sender.reply(edit self, frame: [u8], now: u32) -> [u8; exchange_size] fai
 }
 
 fn Sender.read_request(self, frame: [u8]) -> Contents fails Refusal {
-  if frame.size < checks_size { fail :too_short }
-  payload = frame[..frame.size - checks_size]
-  residue = Residue.of_frame(payload, frame.load_le64(payload.size))
+  (_, residue) = take_apart(frame) else fail :too_short
   (kind, route) = identify(@plan, frame, residue) else fail :damaged
   match kind {
     :request if route == @route => Contents.of(frame)

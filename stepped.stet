@@ -175,7 +175,8 @@ pub fn SteppedReceiver.receive(edit self, frame: [u8], now: u32) -> Delivery? fa
   message
 }
 
-// These five are as they are for a Receiver.
+// Returns the link's state in cycle `now`, as `Receiver.state` does. The link can be live while
+// the receiver is out of step.
 pub fn SteppedReceiver.state(edit self, now: u32) -> State {
   claim (result is :live) == (now < @deadline())
   claim @follows(old self, now) and @has_only_observed(old self, now) and @requests == old @requests
@@ -186,6 +187,8 @@ pub fn SteppedReceiver.state(edit self, now: u32) -> State {
   @receiver.state(now)
 }
 
+// Uses a new timing from cycle `now` on, as `Receiver.change_timing` does. The new `max_age` also
+// decides whether a reply is late, even to an earlier request.
 pub fn SteppedReceiver.change_timing(edit self, timing: Timing, now: u32) fails Refusal {
   claim if now < old @receiver.clock { fails :clock_went_back } else { succeeds }
   claim @receiver.has_changed_timing(old @receiver, timing, now)
@@ -206,10 +209,14 @@ pub fn SteppedReceiver.change_timing(edit self, timing: Timing, now: u32) fails 
   @receiver.change_timing(timing, now)
 }
 
+// Returns the timing in use.
 pub fn SteppedReceiver.timing(self) -> Timing { @receiver.timing }
 
+// Returns the first cycle of the caller's own count in which the link is restrictive, as things
+// stand. It's 0 before the first delivery, and after the count goes back. No reply moves it.
 pub fn SteppedReceiver.deadline(self) -> Int { @receiver.deadline }
 
+// Returns the link count when the caller's own is `now`. It may be past the last cycle.
 pub fn SteppedReceiver.link_count(self, now: u32) -> Int { @receiver.link_count(now) }
 
 // Once the caller's count has gone back, it no longer says how old a request or the step is.

@@ -6,9 +6,9 @@ pub module
 // Nothing that arrives on the wire can crash a station.
 must only panic explicitly
 
-import ./exchange_frames
 import ./plan
 import ./receiver
+import ./refusal
 import ./sender
 
 pub type Route = plan.Route
@@ -18,7 +18,7 @@ pub type NotInPlan = plan.NotInPlan
 
 pub type Sender = sender.Sender
 pub type CycleUsed = sender.CycleUsed
-pub type Refusal = exchange_frames.Refusal
+pub type Refusal = refusal.Refusal
 
 pub type Receiver = receiver.Receiver
 pub type SteppedReceiver = receiver.SteppedReceiver
