@@ -94,7 +94,7 @@ fn Caller.note(edit self, event: Event) {
   @highest = max(@highest, event.now())
 }
 
-fn Saved.covers(self, cycle: u32) -> Bool { self is :cycle(saved) and cycle <= saved }
+fn covers(saved: Saved, cycle: u32) -> Bool { saved is :cycle(stored) and cycle <= stored }
 
 // Whatever has happened since a receiver started, a message on its route is delivered as it was
 // sealed, or else gets the first rejection in README.md's table that applies. What's expected comes
@@ -128,7 +128,7 @@ pub fn first_true_reason_is_given(
     :stale(cycle)
   } else if cycle > Int(now) + caller.timing.max_lead {
     :early(cycle)
-  } else if cycle <= Int(started) + timing.max_lead or saved.covers(cycle) {
+  } else if cycle <= Int(started) + timing.max_lead or covers(saved, cycle) {
     :before_start(cycle)
   } else if delivered.has(cycle) {
     :repeated(cycle)
@@ -180,7 +180,7 @@ pub fn saving_keeps_the_order(
 
   var acted_on = List<u32>()
   for run_at, (run, stepping) in runs {
-    if not acted_on.all(cycle => run.saved.covers(cycle)) { break }
+    if not acted_on.all(cycle => covers(run.saved, cycle)) { break }
     if stepping is some(Stepping { life, start_number }) {
       var stepped = SteppedReceiver.new(
         run.plan, route, run.timing, run.started, run.saved, life, start_number,
@@ -262,7 +262,7 @@ pub fn replay_is_rejected(
   spec residue = receiver.residue
   window_end = Int(now) + receiver.shift + receiver.timing.max_lead
   if restart is some((at, timing, saved))
-      and (saved.covers(cycle) or Int(at) + timing.max_lead >= window_end) {
+      and (covers(saved, cycle) or Int(at) + timing.max_lead >= window_end) {
     receiver = Receiver.new(plan, receiver.route, timing, at, saved) catch _ { return true }
   }
 

@@ -20,7 +20,7 @@ spec fn Receiver.is_true_of(self, rejection: Rejection, frame: [u8], now: u32) -
     :unasked | :late | :out_of_step(_) => false  // Only a SteppedReceiver gives these.
     :stale(cycle) => sealed_in == some(cycle) and cycle < now + @shift - @timing.max_age
     :early(cycle) => sealed_in == some(cycle) and cycle > now + @shift + @timing.max_lead
-    :before_start(cycle) => sealed_in == some(cycle) and cycle <= @start_cycle
+    :before_start(cycle) => sealed_in == some(cycle) and cycle <= @last_barred
     :repeated(cycle) => sealed_in == some(cycle) and @history.has(cycle)
     :out_of_order(cycle) => sealed_in == some(cycle)
       and not @history.has(cycle)
@@ -52,5 +52,5 @@ spec fn SteppedReceiver.is_answered_by(self, frame: [u8], now: u32) -> Bool {
   reply.start_number == @start_number
     and @first_standing <= reply.serial < @requests
     and reply.asked_at <= now
-    and reply.link_count >= @first_count
+    and reply.link_count >= @link_count_at_start
 }

@@ -8,6 +8,7 @@ import ./exchange_frames {
 import ./plan { NotInPlan, Plan, Route, residue_of }
 import ./recent { Recent, reach }
 import ./refusal { Refusal }
+import ./saved { Saved, last_barred_by }
 import ./sender { Sender }
 
 // All of these are counts of cycles.
@@ -20,11 +21,6 @@ pub data Timing {
   // How long the link stays live after the cycle in which a message was accepted.
   max_silence: u32,
 }
-
-// What a station has stored for its end of a route. The cycle is any that's at or above every
-// delivery that it has acted on, or every message that it has sent. This isn't an optional, so that
-// a read that failed can't pass for `:nothing`.
-pub type Saved = nothing | cycle(u32)
 
 // The number in a case is the cycle in which the message was sealed.
 pub type Rejection =
@@ -83,8 +79,8 @@ pub unique type Receiver {
   clock: u32,
   // How far the link count is ahead of the caller's own. Only a SteppedReceiver moves it from 0.
   shift: u32,
-  // Cycles up to this one may have been accepted by an earlier receiver for the route.
-  start_cycle: Int,
+  // An earlier receiver for the route may have accepted any cycle of the link count up to this one.
+  last_barred: Int,
   // Only a later cycle than this can be accepted.
   newest_cycle: Int,
   delivered: Recent,
@@ -97,9 +93,9 @@ pub unique type Receiver {
   claim @residue == residue_of(@route) and @plan.has(@route)
 
   // The newest delivery may be ahead of the window in use, but not of the widest.
-  claim @start_cycle <= @newest_cycle <= max(@start_cycle, @clock + @shift + u16.max_value())
-  claim every cycle in @history { @start_cycle < cycle <= @newest_cycle }
-  claim @newest_cycle == if @history.last() is some(last) { Int(last) } else { @start_cycle }
+  claim @last_barred <= @newest_cycle <= max(@last_barred, @clock + @shift + u16.max_value())
+  claim every cycle in @history { @last_barred < cycle <= @newest_cycle }
+  claim @newest_cycle == if @history.last() is some(last) { Int(last) } else { @last_barred }
 
   // Only a delivery can put the deadline ahead of a caller's count.
   claim if @history.is_empty() { @deadline == 0 } else { @deadline >= 0 }
@@ -130,11 +126,11 @@ pub fn Receiver.new(plan: Plan, route: Route, timing: Timing, now: u32, saved: S
   }
 
   claim if succeeds {
-    result.newest_cycle == result.start_cycle and result.history.is_empty()
+    result.newest_cycle == result.last_barred and result.history.is_empty()
   }
 
   claim if succeeds {
-    result.start_cycle
+    result.last_barred
       == if saved is :cycle(cycle) and cycle > now + timing.max_lead {
         Int(cycle)
       } else {
@@ -142,22 +138,29 @@ pub fn Receiver.new(plan: Plan, route: Route, timing: Timing, now: u32, saved: S
       }
   }
 
-  if not plan.has(route) { fail NotInPlan { route } }
-  window_end = Int(now) + timing.max_lead
-  start_cycle = match saved {
-    :nothing => window_end
-    :cycle(cycle) => max(window_end, Int(cycle))
-  }
+  last_barred = max(Int(now) + timing.max_lead, last_barred_by(saved))
+  Receiver.start(plan, route, timing, now, shift: 0, last_barred: last_barred)
+}
 
+// The two kinds of receiver differ in the shift and the bar that they start with.
+inline fn Receiver.start(
+  plan: Plan,
+  route: Route,
+  timing: Timing,
+  now: u32,
+  shift: u32,
+  last_barred: Int,
+) -> Receiver fails NotInPlan {
+  if not plan.has(route) { fail NotInPlan { route } }
   Receiver {
     plan,
     route,
     residue: residue_of(route),
     timing,
     clock: now,
-    shift: 0,
-    start_cycle,
-    newest_cycle: start_cycle,
+    shift,
+    last_barred,
+    newest_cycle: last_barred,
     delivered: Recent.new(),
     history: proof_only([]),
     deadline: 0,
@@ -196,7 +199,7 @@ pub fn Receiver.receive(edit self, frame: [u8], now: u32) -> Delivery fails Reje
       and @deadline == if now < old @clock { 0 } else { old @deadline }
   }
 
-  claim @clock == max(old @clock, now) and @start_cycle == old @start_cycle and @shift == old @shift
+  claim @clock == max(old @clock, now) and @last_barred == old @last_barred and @shift == old @shift
   claim identical(@plan, old @plan) and @route == old @route and @timing == old @timing
   claim never allocates
   claim never panics
@@ -281,7 +284,7 @@ fn Receiver.objection_to(self, cycle: u32) -> Rejection? {
   if age > @timing.max_age { return :stale(cycle) }
   if -age > @timing.max_lead { return :early(cycle) }
   if cycle > @newest_cycle { return none }
-  if cycle <= @start_cycle { return :before_start(cycle) }
+  if cycle <= @last_barred { return :before_start(cycle) }
   if @delivered.has(cycle) { :repeated(cycle) } else { :out_of_order(cycle) }
 }
 

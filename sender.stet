@@ -5,7 +5,7 @@ import ./checks { Residue, checks_for, checks_size, cycle_of, take_apart }
 import ./exchange_frames { Contents, exchange_size, identify, is_foreign_to, is_frame_of }
 import ./plan { NotInPlan, Plan, Route, residue_of }
 import ./refusal { Refusal }
-import ./receiver { Saved }
+import ./saved { LastBarred, Saved, last_barred_by }
 
 // It's unique because a copy could seal a second message in the same cycle.
 pub unique type Sender {
@@ -14,10 +14,10 @@ pub unique type Sender {
   residue: Residue,
   // How far the link count is ahead of the caller's own.
   shift: u32,
-  // An earlier sender for the route may have sealed any cycle of the link count below this one.
-  first_cycle: Int where 0 <= it <= 1 << 32,
+  // An earlier sender for the route may have sealed any cycle of the link count up to this one.
+  last_barred: LastBarred,
   // The caller's own count at the last seal, and at the last reply, or 0 if there was none.
-  last_cycle: u32?,
+  sealed_at: u32?,
   replied_at: u32,
 }
   claim @residue == residue_of(@route) and @plan.has(@route)
@@ -41,19 +41,15 @@ pub fn Sender.new(plan: Plan, route: Route, saved: Saved = :nothing) -> Sender f
     identical(result.plan, plan) and result.route == route and result.shift == 0
   }
 
-  claim if succeeds { result.last_cycle is none and result.replied_at == 0 }
+  claim if succeeds { result.sealed_at is none and result.replied_at == 0 }
   claim if succeeds {
-    result.first_cycle == if saved is :cycle(cycle) { cycle + 1 } else { 0 }
+    result.last_barred == if saved is :cycle(cycle) { Int(cycle) } else { -1 }
   }
 
   if not plan.has(route) { fail NotInPlan { route } }
-  first_cycle = match saved {
-    :nothing => 0
-    :cycle(cycle) => Int(cycle) + 1
-  }
-
+  last_barred = last_barred_by(saved)
   residue = residue_of(route)
-  Sender { plan, route, residue, shift: 0, first_cycle, last_cycle: none, replied_at: 0 }
+  Sender { plan, route, residue, shift: 0, last_barred, sealed_at: none, replied_at: 0 }
 }
 
 // Returns the link count when the caller's own is `now`. It may be past the last cycle.
@@ -64,8 +60,8 @@ pub fn Sender.link_count(self, now: u32) -> Int { Int(now) + @shift }
 // and the message is sealed in the link count.
 pub fn Sender.seal(edit self, payload: [u8], cycle: u32) -> List<u8> fails CycleUsed | Refusal {
   claim succeeds == (old self).may_seal(cycle)
-  claim @last_cycle == if succeeds { some(cycle) } else { old @last_cycle }
-  claim identical(self, Sender { ..old self, last_cycle: @last_cycle })
+  claim @sealed_at == if succeeds { some(cycle) } else { old @sealed_at }
+  claim identical(self, Sender { ..old self, sealed_at: @sealed_at })
   claim if succeeds {
     result.size == payload.size + 8 and result[..payload.size] == payload
   }
@@ -87,39 +83,39 @@ pub fn Sender.seal(edit self, payload: [u8], cycle: u32) -> List<u8> fails Cycle
 pub fn Sender.trailer(edit self, payload: [u8], cycle: u32) -> [u8; checks_size]
     fails CycleUsed | Refusal {
   claim succeeds == (old self).may_seal(cycle)
-  claim @last_cycle == if succeeds { some(cycle) } else { old @last_cycle }
+  claim @sealed_at == if succeeds { some(cycle) } else { old @sealed_at }
   claim if succeeds {
     Residue.of_frame(payload, result.load_le64(0)).cycle_on(@residue) is some(sealed_in)
       and sealed_in == cycle + @shift
   }
 
-  claim identical(self, Sender { ..old self, last_cycle: @last_cycle })
+  claim identical(self, Sender { ..old self, sealed_at: @sealed_at })
   claim never allocates
 
-  if @last_cycle is some(last_cycle) and cycle <= last_cycle {
-    fail CycleUsed { cycle, last_cycle }
+  if @sealed_at is some(sealed_at) and cycle <= sealed_at {
+    fail CycleUsed { cycle, last_cycle: sealed_at }
   }
 
   link_count = u32.of(@link_count(cycle)) else fail Refusal.out_of_cycles
-  if link_count < @first_cycle {
-    fail CycleUsed { cycle, last_cycle: u32(@first_cycle - 1 - @shift) }
+  if link_count <= @last_barred {
+    fail CycleUsed { cycle, last_cycle: u32(@last_barred - @shift) }
   }
 
-  @last_cycle = cycle
+  @sealed_at = cycle
   checks_for(payload, @residue, link_count).le_bytes()
 }
 
 // Takes any frame that arrived in cycle `now`. If it's a request on this route, this moves the link
 // count up to the request's and past the saved cycle, and returns the reply to send.
 pub fn Sender.reply(edit self, frame: [u8], now: u32) -> [u8; exchange_size] fails Refusal {
-  spec went_back = now < old @replied_at or (old @last_cycle is some(last) and now < last)
+  spec went_back = now < old @replied_at or (old @sealed_at is some(last) and now < last)
   claim succeeds
     == (is_frame_of(frame, @plan, :request, @route)
       and not went_back
-      and max(now + old @shift, @first_cycle) <= 0xffff_ffff)
+      and max(now + old @shift, @last_barred + 1) <= 0xffff_ffff)
 
   claim if succeeds {
-    now + @shift == max(max(now + old @shift, @first_cycle), Contents.of(frame).link_count)
+    now + @shift == max(max(now + old @shift, @last_barred + 1), Contents.of(frame).link_count)
       and @replied_at == now
   }
 
@@ -135,7 +131,7 @@ pub fn Sender.reply(edit self, frame: [u8], now: u32) -> [u8; exchange_size] fai
   claim if fails refusal {
     match refusal {
       :clock_went_back => went_back
-      :out_of_cycles => max(now + @shift, @first_cycle) > 0xffff_ffff
+      :out_of_cycles => max(now + @shift, @last_barred + 1) > 0xffff_ffff
       :too_short => frame.size < 8
       :damaged => frame.size >= 8 and is_foreign_to(frame, @plan)
       :stray_message(route) => is_frame_of(frame, @plan, :message, route)
@@ -152,11 +148,11 @@ pub fn Sender.reply(edit self, frame: [u8], now: u32) -> [u8; exchange_size] fai
   request = @read_request(frame)
 
   // The reply has to be at or above every cycle that was sealed, since the receiver bars up to it.
-  if now < @replied_at or (@last_cycle is some(last_cycle) and now < last_cycle) {
+  if now < @replied_at or (@sealed_at is some(sealed_at) and now < sealed_at) {
     fail :clock_went_back
   }
 
-  lowest = max(@first_cycle, Int(request.link_count))
+  lowest = max(@last_barred + 1, Int(request.link_count))
   link_count = u32.of(max(@link_count(now), lowest)) else fail :out_of_cycles
   @shift = link_count - now
   @replied_at = now
@@ -175,9 +171,8 @@ fn Sender.read_request(self, frame: [u8]) -> Contents fails Refusal {
 }
 
 spec fn Sender.may_seal(self, cycle: u32) -> Bool {
-  not (@last_cycle is some(last) and cycle <= last)
-    and @first_cycle <= cycle + @shift <= 0xffff_ffff
+  not (@sealed_at is some(last) and cycle <= last) and @last_barred < cycle + @shift <= 0xffff_ffff
 }
 
 // Whether the link count has yet to pass the saved cycle.
-pub spec fn Sender.is_waiting(self, now: u32) -> Bool { now + @shift < @first_cycle }
+pub spec fn Sender.is_waiting(self, now: u32) -> Bool { now + @shift <= @last_barred }

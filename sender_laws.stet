@@ -44,5 +44,5 @@ spec fn Sealed.is_true_on(self, route: Route) -> Bool {
 }
 
 spec fn Sender.lowest_unused(self) -> Int {
-  max(@first_cycle, if @last_cycle is some(last) { last + @shift + 1 } else { 0 })
+  max(@last_barred + 1, if @sealed_at is some(last) { last + @shift + 1 } else { 0 })
 }

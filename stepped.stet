@@ -14,8 +14,8 @@ pub unique type SteppedReceiver {
   receiver: Receiver,
   step_life: u32,
   start_number: u64,
-  // The link count at the start, which covers the saved cycle. No request carries less.
-  first_count: u32,
+  // It covers the saved cycle, and no request carries less. It's the bar until the first reply.
+  link_count_at_start: u32,
   // The requests from `first_standing` up to `requests` were made since the count last went back.
   first_standing: Int,
   requests: Int,
@@ -26,11 +26,11 @@ pub unique type SteppedReceiver {
 }
   claim 0 <= @first_standing <= @requests
   claim rival_of(@receiver.plan, @receiver.route) is none
-  claim @first_count <= @receiver.start_cycle
+  claim @link_count_at_start <= @receiver.last_barred
   claim @has_had_reply
     or (@last_in_step is none
       and @receiver.history.is_empty()
-      and @receiver.start_cycle == @first_count)
+      and @receiver.last_barred == @link_count_at_start)
 
 // Makes a receiver that starts out restrictive and out of step. A reply keeps it in step until
 // `step_life` cycles after its request. No earlier start on the route may have had `start_number`.
@@ -54,28 +54,24 @@ pub fn SteppedReceiver.new(
   }
 
   claim if succeeds {
-    result.link_count(now) == result.first_count
-      and result.first_count == if saved is :cycle(cycle) and cycle > now { cycle } else { now }
+    result.link_count(now) == result.link_count_at_start
+      and result.link_count_at_start
+        == if saved is :cycle(cycle) and cycle > now { cycle } else { now }
   }
 
   claim if succeeds {
     result.requests == 0 and not result.has_had_reply and result.deadline() == 0
   }
 
-  var receiver = Receiver.new(plan, route, timing, now, saved)
+  link_count_at_start = u32(max(Int(now), last_barred_by(saved)))
+  shift = link_count_at_start - now
+  receiver = Receiver.start(plan, route, timing, now, shift, last_barred: link_count_at_start)
   if rival_of(plan, route) is some(rival) { fail NoExchange { route, rival } }
-  first_count = match saved {
-    :nothing => now
-    :cycle(cycle) => max(now, cycle)
-  }
-
-  receiver.shift = first_count - now
-  receiver.bar_up_to(first_count)
   SteppedReceiver {
     receiver,
     step_life,
     start_number,
-    first_count,
+    link_count_at_start,
     first_standing: 0,
     requests: 0,
     has_had_reply: false,
@@ -141,7 +137,7 @@ pub fn SteppedReceiver.receive(edit self, frame: [u8], now: u32) -> Delivery? fa
       and @receiver.history == before.receiver.history + [delivery.cycle]
       and @deadline() == now + timing.max_silence + 1
       and @receiver.shift == before.receiver.shift
-      and @receiver.start_cycle == before.receiver.start_cycle
+      and @receiver.last_barred == before.receiver.last_barred
       and @last_in_step == before.last_in_step
   }
 
@@ -251,7 +247,7 @@ fn SteppedReceiver.accept_reply(edit self, reply: Contents) fails Rejection {
 fn SteppedReceiver.has_asked_for(self, reply: Contents) -> Bool {
   reply.start_number == @start_number
     and @first_standing <= reply.serial < @requests
-    and reply.link_count >= @first_count
+    and reply.link_count >= @link_count_at_start
     and reply.asked_at <= @receiver.clock
 }
 
@@ -259,7 +255,7 @@ fn SteppedReceiver.has_asked_for(self, reply: Contents) -> Bool {
 fn Receiver.bar_up_to(edit self, cycle: u32) {
   proved require @history.is_empty()
 
-  @start_cycle = cycle
+  @last_barred = cycle
   @newest_cycle = cycle
 }
 
@@ -273,7 +269,7 @@ spec fn SteppedReceiver.follows(self, before: SteppedReceiver, now: u32) -> Bool
     and @receiver.timing == before.receiver.timing
     and @step_life == before.step_life
     and @start_number == before.start_number
-    and @first_count == before.first_count
+    and @link_count_at_start == before.link_count_at_start
 }
 
 // What's so after a call that takes neither a message nor a reply.
@@ -283,7 +279,7 @@ spec fn SteppedReceiver.has_only_observed(self, before: SteppedReceiver, now: u3
     and @last_in_step == (if went_back { none } else { before.last_in_step })
     and @has_had_reply == before.has_had_reply
     and @receiver.shift == before.receiver.shift
-    and @receiver.start_cycle == before.receiver.start_cycle
+    and @receiver.last_barred == before.receiver.last_barred
     and @receiver.history == before.receiver.history
 }
 
@@ -300,8 +296,8 @@ spec fn SteppedReceiver.has_taken_reply(
     and last
       == (if before.last_in_step is some(earlier) { max(earlier, step_end) } else { step_end })
     and @has_had_reply
-    and @receiver.start_cycle
-      == (if before.has_had_reply { before.receiver.start_cycle } else { Int(reply.link_count) })
+    and @receiver.last_barred
+      == (if before.has_had_reply { before.receiver.last_barred } else { Int(reply.link_count) })
     and @receiver.deadline == before.receiver.deadline
     and @receiver.history == before.receiver.history
 }

@@ -9,6 +9,7 @@ must only panic explicitly
 import ./plan
 import ./receiver
 import ./refusal
+import ./saved
 import ./sender
 
 pub type Route = plan.Route
@@ -16,15 +17,16 @@ pub type Plan = plan.Plan
 pub type BadPlan = plan.BadPlan
 pub type NotInPlan = plan.NotInPlan
 
+pub type Saved = saved.Saved
+pub type Refusal = refusal.Refusal
+
 pub type Sender = sender.Sender
 pub type CycleUsed = sender.CycleUsed
-pub type Refusal = refusal.Refusal
 
 pub type Receiver = receiver.Receiver
 pub type SteppedReceiver = receiver.SteppedReceiver
 pub type NoExchange = receiver.NoExchange
 pub type Timing = receiver.Timing
-pub type Saved = receiver.Saved
 pub type Delivery = receiver.Delivery
 pub type Rejection = receiver.Rejection
 pub type State = receiver.State

@@ -53,7 +53,7 @@ refused private-field 'receiver.timing.max_silence = 99'
 refused private-field 'receiver.timing = timing'
 refused private-field 'receiver.clock = 0'
 refused private-field 'receiver.newest_cycle = 0'
-refused private-field 'sender.last_cycle = none'
+refused private-field 'sender.sealed_at = none'
 refused private-field 'sender.shift = 1'
 refused private-field 'stepped.last_in_step = 99'
 refused private-field '_ = stepped.receiver.receive("", 1)'
