@@ -1,5 +1,6 @@
 // The receiving end of a route.
-part laws, reasons, step_laws, stepped, timing_laws
+part reasons, stepped
+part laws/age, laws/calls, laws/order, laws/silence, laws/verdicts
 
 import ./checks { Residue, cycle_of, senders_differ, take_apart }
 import ./exchange_frames {

@@ -1,5 +1,5 @@
 // The sending end of a route.
-part sender_laws
+part laws/sealing
 
 import ./checks { Residue, checks_for, checks_size, cycle_of, take_apart }
 import ./exchange_frames { Contents, exchange_size, identify, is_foreign_to, is_frame_of }

@@ -1,4 +1,4 @@
-// A rule about whole histories of a route's senders. This function is only here to be proved.
+// The law about the order in which a route's senders seal, through any restarts.
 part of sender
 
 // A message that's withheld is sealed but never sent, as when the cabinet couldn't save its cycle.

@@ -1,5 +1,4 @@
-// Rules about whole histories of calls with an exchange. These functions are only here to be
-// proved.
+// The law about how old a message can really be when a stepped receiver delivers it.
 part of receiver
 
 // Frames that are handed over are picked from all that were ever sent, so any can be lost, delayed
@@ -137,50 +136,4 @@ spec fn Sent.is_honest(
   } else {
     sender_lead <= max(lead, receiver_lead) + slack
   }
-}
-
-// Makes one call, and returns the cycle of the message that it delivered, if any.
-fn handle_stepped(edit receiver: SteppedReceiver, event: Event) -> u32? {
-  match event {
-    :arrival(frame, now) => (receiver.receive(frame, now) catch _ { return none })?.cycle
-    :poll(now) => {
-      _ = receiver.state(now)
-      none
-    }
-    :ask(now) => {
-      _ = receiver.ask(now) catch _ {}
-      none
-    }
-    :change(timing, now) => {
-      receiver.change_timing(timing, now) catch _ {}
-      none
-    }
-  }
-}
-
-// Without a delivery, no mix of requests, replies and rejections makes the link live past the
-// deadline that it had, or live again once a caller has been told that it's restrictive. A change
-// of timing only moves that deadline by as much as it moves max_silence.
-pub fn exchanges_do_not_keep_it_live(
-  edit receiver: SteppedReceiver,
-  now: u32,
-  events: [Event],
-  later: u32,
-) -> Bool {
-  claim result
-
-  arrival = receiver.deadline() - receiver.timing().max_silence - 1
-  was_live = receiver.state(now) is :live
-  var caller = Caller.of(receiver.receiver)
-  for event in events {
-    invariant caller == Caller.of(receiver.receiver)
-    invariant receiver.receiver.is_silent()
-      or (was_live and receiver.deadline() == arrival + caller.timing.max_silence + 1)
-
-    caller.note(event)
-    if handle_stepped(edit receiver, event) is not none { return true }
-  }
-
-  receiver.state(later) is :restrictive
-    or (was_live and later <= arrival + caller.timing.max_silence)
 }
