@@ -176,3 +176,7 @@ spec fn Sender.may_seal(self, cycle: u32) -> Bool {
 
 // Whether the link count has yet to pass the saved cycle.
 pub spec fn Sender.is_waiting(self, now: u32) -> Bool { now + @shift <= @last_barred }
+
+pub spec fn Sender.sends_on(self, plan: Plan, route: Route) -> Bool {
+  identical(@plan, plan) and @route == route
+}
