@@ -37,7 +37,8 @@ For stations that follow README.md:
     already acted on, through any restarts of either end. For that, a sender never seals a cycle up
     to its saved one.
 11. **Outages.** On a line as fast as README.md asks, the link comes back by itself after any
-    outage, and within 20 cycles if the line loses its frames and doesn't keep them.
+    outage. That takes at most 20 cycles on a line that loses its frames. One that keeps them has to
+    empty its buffers first.
 
 ## Other rules
 - With a `max_lead` of 20,000, a burst of 37 bits can be delivered as a later cycle, and true
@@ -66,8 +67,8 @@ For stations that follow README.md:
   with it may still be about.
 - A reply whose count is below the receiver's first link count is unasked, since no request of this
   start could have had it. So rule 1 holds even if a start number is used twice.
-- A reply that's both unasked and late is called unasked. One that's accepted after more than the
-  step life moves the link count, but doesn't bring the receiver into step.
+- A reply that's accepted after more than the step life moves the link count, but doesn't bring the
+  receiver into step.
 - Falling out of step doesn't end a command that's in force. Only the deadline does.
 - A sender may seal at an own count below one at which it has replied. Only replying is refused.
 - A sender replies to every copy of a request, however old, since it can't tell a request's age.

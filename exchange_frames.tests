@@ -9,7 +9,7 @@ fn kind_of(plan: Plan, frame: [u8]) -> (Kind, Route)? {
   identify(plan, frame, residue)
 }
 
-test "requests and replies are as README.md gives them, and read back" (
+test "requests and replies are as REFERENCE.md gives them, and read back" (
   route: Route,
   contents: Contents,
 ) {
@@ -28,7 +28,7 @@ test "requests and replies are as README.md gives them, and read back" (
 
 // This was worked out in Python. If it changes, stations in service can't get into step with an
 // updated one.
-test "the wire format is pinned by README.md's example" {
+test "the wire format is pinned by REFERENCE.md's example" {
   contents = Contents { start_number: 7, serial: 0, asked_at: 10, link_count: 10 }
   expect codec.hex(contents.as_request(west))
     == "070000000000000000000000000000000a0000000a0000007629c95677fc2946"

@@ -9,7 +9,7 @@ test "a frame is the payload and the two CRCs" (route: Route, payload: List<u8>,
 
 // This was worked out in Python. If it changes, stations that are already in service will reject
 // every frame from an updated one.
-test "the wire format is pinned by README.md's example" {
+test "the wire format is pinned by REFERENCE.md's example" {
   var sender = new_sender()
   expect codec.hex(sender.seal("go", 1)) == "676f2894c06dc4ea300d"
 }

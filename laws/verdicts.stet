@@ -56,8 +56,8 @@ pub fn wrong_cabinet_is_rejected(
 }
 
 // Whatever has happened since a receiver started, a message on its route is delivered as it was
-// sealed, or else gets the first rejection in README.md's table that applies. What's expected comes
-// only from what a caller has seen, and not from the receiver's own records.
+// sealed, or else gets the first rejection in REFERENCE.md's table that applies. What's expected
+// comes only from what a caller has seen, and not from the receiver's own records.
 pub fn first_true_reason_is_given(
   plan: Plan,
   route: Route,

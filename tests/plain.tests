@@ -1,4 +1,4 @@
-// The wire format as README.md gives it, a bit at a time. It shares nothing with the package.
+// The wire format as REFERENCE.md gives it, a bit at a time. It shares nothing with the package.
 
 pub fn plain_crc(polynomial: u32, bytes: [u8]) -> u32 {
   var register: u32 = 0xffff_ffff
