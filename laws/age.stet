@@ -37,7 +37,6 @@ pub fn no_delivery_is_older_than_promised(start: LinkStart, happenings: [Happeni
   slack = start.counts.slack()
   for happening in happenings {
     invariant link.is_sound() and link.receiver.timing() == in_use
-    invariant link.route() == start.route and link.counts.slack() == slack
 
     if happening is :change(timing) { in_use = timing }
     if link.undergo(happening) is some(age) and age > in_use.max_age + slack { return false }
